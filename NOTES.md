@@ -1,0 +1,20 @@
+# Notes
+
+## Open questions
+- **Is a rule judged at events, or at every instant?** At events. A key's rule starts at its first
+  event, and `always` means "at each of the key's events". So `always(r, within(5s))` is satisfied
+  by five seconds of silence, and silence can violate an `eventually`.
+- **Does an answer that comes exactly at the deadline count?** Yes. Both ends of a window are
+  included, and events may share a time. So a deadline has elapsed only once the clock is past it.
+- **Is a key with a verdict still live?** Yes, until the caller retires or closes it. If the monitor
+  forgot it unasked, the key's next event would start again and could give the opposite verdict.
+
+## Rules that must always hold
+1. A verdict of satisfied or violated is never taken back or changed.
+2. After every call, each key's verdict is the one that slow three-valued evaluation of its whole
+   history gives: never earlier, never later, and never different.
+3. A verdict cites real events of its own key and deadlines that really elapsed, and they explain it.
+4. What one key's events say never affects another key. Keys share only the clock.
+5. A backdated event is refused, and changes nothing.
+6. Memory grows with live keys, open obligations and events inside time windows, and never just
+   with the length of the stream.

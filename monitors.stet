@@ -1,0 +1,3 @@
+// Checks timed rules over event streams.
+
+pub module
