@@ -1,0 +1,42 @@
+fn fact(value: Bool, name: Char) -> Wire<Char> { :fixed(value, Grounds<Char>.citing(name)) }
+
+fn cited(wire: Wire<Char>) -> List<Char> {
+  :fixed(_, grounds) = wire else panic("the wire has no value")
+  grounds.facts()
+}
+
+test "fixed operands need no gate, and only those that matter are cited" {
+  var circuit = Circuit<Char>.new()
+  expect cited(circuit.pair(:both, fact(true, 'a'), fact(true, 'b'))) == ['a', 'b']
+  expect cited(circuit.pair(:both, fact(true, 'a'), fact(false, 'b'))) == ['b']
+  expect cited(circuit.pair(:either, fact(true, 'a'), fact(true, 'b'))) == ['a']
+  expect cited(circuit.link(:both, fact(true, 'a'), fact(true, 'b'))) == ['b']
+  expect circuit.size() == 0
+}
+
+test "a gate has a value as soon as its operands allow" {
+  var circuit = Circuit<Char>.new()
+  x = circuit.input(false)
+  y = circuit.input(false)
+  both = circuit.pair(:both, x.wire(), y.wire())
+  either = circuit.pair(:either, x.wire(), y.wire())
+
+  circuit.define(y, fixed(true))
+  expect circuit.value(both) is none and circuit.value(either) == true
+  circuit.define(x, fixed(false))
+  expect circuit.value(both) == false and circuit.value(either) == true
+}
+
+test "a value spreads along a very long chain" {
+  var circuit = Circuit<Char>.new(), tail = circuit.input(true)
+  head = tail.wire<Char>()
+  answer = circuit.input(false)
+  for _ in 0..100_000 {
+    tail = circuit.extend(tail, :both, answer.wire()) else panic("the answer is unknown")
+  }
+
+  circuit.define(answer, fixed(true))
+  expect circuit.value(head) is none
+  circuit.close()
+  expect circuit.value(head) == true
+}
