@@ -5,6 +5,8 @@
 // once, so the work is constant for each gate, however many others are waiting.
 import ./grounds { Grounds }
 
+part compaction
+
 // One operand with the decisive value gives a gate that value. The other value is neutral.
 pub table Join | decisive: Bool {
   both         | false

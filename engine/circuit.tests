@@ -40,3 +40,34 @@ test "a value spreads along a very long chain" {
   circuit.close()
   expect circuit.value(head) == true
 }
+
+test "a chain is explained by its earliest decisive link" {
+  var circuit = Circuit<Char>.new(), tail = circuit.input(true)
+  head = tail.wire<Char>()
+  answer = circuit.input(false)
+  for name in ['a', 'b'] {
+    obligation = circuit.pair(:either, fact(false, name), answer.wire())
+    tail = circuit.extend(tail, :both, obligation) else panic("the answer is unknown")
+  }
+
+  circuit.define(answer, fact(false, 'z'))
+  expect circuit.explain(head) == ['a', 'z']
+}
+
+test "compaction keeps only what's still unknown, and that goes on working" {
+  var circuit = Circuit<Char>.new(), tail = circuit.input(true), head = tail.wire<Char>()
+  for _ in 0..100_000 {
+    answer = circuit.input(false)
+    tail = circuit.extend(tail, :both, answer.wire()) else panic("the answer is unknown")
+    circuit.define(answer, fact(true, 'a'))
+  }
+
+  var compaction = Compaction<Char>.new(circuit)
+  compaction.move(edit head)
+  compaction.move_input(edit tail)
+  circuit = compaction.finish()
+  expect circuit.size() == 1 and circuit.value(head) is none
+
+  circuit.define(tail, fact(false, 'b'))
+  expect circuit.value(head) == false and circuit.explain(head) == ['b']
+}

@@ -1,0 +1,79 @@
+// Frees the gates that are no longer needed, by moving the others to a new circuit.
+
+part of circuit
+
+// The circuit's owner passes in each wire and input that it holds, and then calls `finish`.
+pub type Compaction<Fact: Owned> {
+  source: Circuit<Fact>,
+  target: Circuit<Fact>,
+  moved: List<Wire<Fact>?>,  // What each of the source's gates has become.
+}
+
+pub fn Compaction.new(take source: Circuit<Fact>) -> Compaction<Fact> {
+  moved = List<Wire<Fact>?>.filled(source.size(), none)
+  Compaction { source, target: Circuit<Fact>.new(), moved }
+}
+
+pub fn Compaction.finish(take self) -> Circuit<Fact> { take @target }
+
+// A wire that has a value comes out fixed, with its grounds.
+pub fn Compaction.move(edit self, edit wire: Wire<Fact>) {
+  :gate(start) = wire else return
+  var path: List<Int> = [start]
+  while path.last() is some(id) {
+    match @try_move(id) {
+      :needs(operand) => path.push(operand)
+      :done(result) => {
+        @moved[id] = result
+        _ = path.pop()
+      }
+    }
+  }
+
+  wire = copy @moved[start] else panic("the path's first gate is moved last")
+}
+
+pub fn Compaction.move_input(edit self, edit input: Input) {
+  var wire = input.wire<Fact>()
+  @move(edit wire)
+  :gate(id) = wire else panic("an input has no value")
+  input.gate = id
+}
+
+type Progress<Fact: Owned> = done(Wire<Fact>) | needs(operand: Int)
+
+fn Compaction.try_move(edit self, id: Int) -> Progress<Fact> {
+  if @moved[id] is some(wire) { return :done(wire) }
+
+  match @source.gates[id].logic {
+    :input(at_end) => :done(@target.input(at_end).wire())
+    :formula(formula) => {
+      if @source.sole_operand(formula) is some(operand) { return @progress_of(operand) }
+
+      first = match @progress_of(formula.first) {
+        :done(wire) => wire
+        :needs(operand) => return :needs(operand)
+      }
+
+      match @progress_of(formula.second) {
+        :done(second) => :done(@target.build(Formula { ..formula, first, second }))
+        :needs(operand) => :needs(operand)
+      }
+    }
+  }
+}
+
+fn Compaction.progress_of(self, wire: Wire<Fact>) -> Progress<Fact> {
+  :gate(id) = wire else return :done(wire)
+  if @moved[id] is some(moved) { :done(moved) } else { :needs(id) }
+}
+
+// Returns the facts that a wire's value rests on. Where either operand would do, it's the first.
+pub fn Circuit.explain<Fact: Owned + Copy>(take self, take wire: Wire<Fact>) -> List<Fact> {
+  require @value(wire) is not none
+
+  var compaction = Compaction<Fact>.new(self), moved = wire
+  compaction.move(edit moved)
+  :fixed(_, grounds) = moved else panic("a wire with a value comes out fixed")
+  grounds.facts()
+}
