@@ -41,7 +41,12 @@ type Gate<Fact: Owned> { logic: Logic<Fact>, value: Bool? = none, last_reader: I
 // The gates that read a gate form a linked list, so that a gate needs no allocation of its own.
 type Reader { gate: Int, previous: Int? }
 
-pub type Circuit<Fact: Owned> { gates: List<Gate<Fact>> = [], readers: List<Reader> = [] }
+pub type Circuit<Fact: Owned> {
+  gates: List<Gate<Fact>> = [],
+  readers: List<Reader> = [],
+  settled_count: Int = 0,
+  compacted_size: Size = 0,  // How many gates the last compaction kept.
+}
 
 pub fn Circuit.new() -> Circuit<Fact> { Circuit {} }
 
@@ -164,9 +169,10 @@ fn Circuit.spread_from(edit self, start: Int) {
 fn Circuit.settle(edit self, id: Int) -> Bool {
   if @gates[id].value is not none { return false }
   :formula(formula) = @gates[id].logic else return false
-  value = combine(formula.join, @value(formula.first), @value(formula.second))
+  value = combine(formula.join, @value(formula.first), @value(formula.second)) else return false
   @gates[id].value = value
-  value is not none
+  @settled_count += 1
+  true
 }
 
 // Kleene's "and" and "or", where none is unknown.

@@ -2,6 +2,15 @@
 
 part of circuit
 
+// Below this many gates, a compaction would cost more than it saves.
+const smallest_to_compact = 32
+
+// Either sign means that the work since the last compaction is enough to pay for another.
+pub fn Circuit.is_worth_compacting(self) -> Bool {
+  size = @gates.size
+  size >= smallest_to_compact and (size > 2 * @compacted_size or @settled_count > size / 3)
+}
+
 // The circuit's owner passes in each wire and input that it holds, and then calls `finish`.
 pub type Compaction<Fact: Owned> {
   source: Circuit<Fact>,
@@ -14,7 +23,10 @@ pub fn Compaction.new(take source: Circuit<Fact>) -> Compaction<Fact> {
   Compaction { source, target: Circuit<Fact>.new(), moved }
 }
 
-pub fn Compaction.finish(take self) -> Circuit<Fact> { take @target }
+pub fn Compaction.finish(take self) -> Circuit<Fact> {
+  @target.compacted_size = @target.size()
+  take @target
+}
 
 // A wire that has a value comes out fixed, with its grounds.
 pub fn Compaction.move(edit self, edit wire: Wire<Fact>) {

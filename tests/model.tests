@@ -1,6 +1,7 @@
 // The slow three-valued evaluation that SPEC.md asks the monitor to agree with. It reads a key's
-// whole history each time, and shares nothing with the monitor but the Rule type.
+// whole history each time, and shares nothing with the monitor but its public types.
 import ../rules { Rule, Window }
+import ../verdicts { Verdict }
 
 // An event is a word, and a condition is a letter that the word may have.
 pub data Entry { at: Moment, word: Text }
@@ -22,6 +23,14 @@ table opposite(truth: Truth) -> Truth {
   :no      => :yes
   :unknown => :unknown
   :yes     => :no
+}
+
+pub fn truth_of<Event: Owned>(verdict: Verdict<Event>) -> Truth {
+  match verdict {
+    :undecided => :unknown
+    :satisfied(_) => :yes
+    :violated(_) => :no
+  }
 }
 
 pub fn is_in(window: Window, gap: Duration) -> Bool {

@@ -1,0 +1,167 @@
+// One key's progress through a rule. An instance is used only until it gives a verdict.
+import ../verdicts { Evidence, Sighting, Verdict, Witness }
+import ./circuit { Circuit, Compaction, Wire, neutral }
+import ./future { Future, earlier }
+import ./grounds { Grounds }
+import ./plan { Node, Plan }
+
+pub type Instance<Event: Owned> {
+  circuit: Circuit<Evidence<Event>>,
+  futures: List<Future<Event>>,
+  event_count: Int,
+  root: Wire<Evidence<Event>>?,  // The rule's value at the first event, once there has been one.
+}
+
+pub fn Instance.new<Event: Owned, C: Owned>(plan: Plan<C>) -> Instance<Event> {
+  Instance {
+    circuit: Circuit.new(),
+    futures: plan.futures.map(operator => Future<Event>.new(operator)),
+    event_count: 0,
+    root: none,
+  }
+}
+
+// Every alarm before `at` has to be handled first.
+pub fn Instance.observe<Event: Owned, C: Owned>(
+  edit self,
+  plan: Plan<C>,
+  at: Moment,
+  take event: Event,
+  meets: fn(Event, C) -> Bool,
+) -> Verdict<Event> {
+  require at <= (@next_alarm() else at)
+
+  sighting = Frozen.of(Sighting { position: @event_count, at, event })
+  @event_count += 1
+  if @root is none {
+    @root = @evaluate(plan.root, sighting, meets)
+  } else {
+    @pass_on(plan.root, sighting, meets)
+  }
+
+  if @is_decided() { return @verdict(at, [:event(sighting)]) }
+  @tidy()
+  :undecided
+}
+
+// Returns a node's value at the event.
+fn Instance.evaluate<Event: Owned, C: Owned>(
+  edit self,
+  node: Node<C>,
+  sighting: Frozen<Sighting<Event>>,
+  meets: fn(Event, C) -> Bool,
+) -> Wire<Evidence<Event>> {
+  match node {
+    :test(condition, expected) => {
+      grounds = Grounds.citing(Evidence<Event>.event(sighting))
+      :fixed(meets(sighting.event, condition) == expected, grounds)
+    }
+    :joined(join, parts) => {
+      var total = neutral<Evidence<Event>>(join)
+      for part in parts {
+        if @circuit.decides(join, total) {
+          @pass_on(part, sighting, meets)
+        } else {
+          value = @evaluate(part, sighting, meets)
+          total = @circuit.pair(join, total, value)
+        }
+      }
+
+      total
+    }
+    :future(slot, _, _) => {
+      value = @futures[slot].ask(edit @circuit, sighting)
+      @pass_on(node, sighting, meets)
+      value
+    }
+  }
+}
+
+// Gives the event to the operators in a node that need it, without opening an obligation for the
+// node itself.
+fn Instance.pass_on<Event: Owned, C: Owned>(
+  edit self,
+  node: Node<C>,
+  sighting: Frozen<Sighting<Event>>,
+  meets: fn(Event, C) -> Bool,
+) {
+  match node {
+    :test(_, _) => {}
+    :joined(_, parts) => for part in parts { @pass_on(part, sighting, meets) }
+    :future(slot, goal, hold) => if @futures[slot].is_listening() {
+      goal_value = @evaluate(goal, sighting, meets)
+      hold_value = @evaluate(hold, sighting, meets)
+      @futures[slot].feed(edit @circuit, goal_value, hold_value)
+    } else {
+      @pass_on(goal, sighting, meets)
+      @pass_on(hold, sighting, meets)
+    }
+  }
+}
+
+// `wake` has to be called once the clock is past this time.
+pub fn Instance.next_alarm(self) -> Moment? {
+  var alarm: Moment? = none
+  for future in @futures { alarm = earlier(alarm, future.next_alarm()) }
+  alarm
+}
+
+// Handles everything that's due at the next alarm.
+pub fn Instance.wake(edit self) -> Verdict<Event> {
+  alarm = @next_alarm() else return :undecided
+  for slot in 0..@futures.size {
+    while @futures[slot].next_alarm() == alarm {
+      deadline = @futures[slot].wake(edit @circuit)
+      if @is_decided() { return @verdict(alarm, deadline.facts()) }
+    }
+  }
+
+  @tidy()
+  :undecided
+}
+
+// Gives the verdict for a stream that ends at `now`.
+pub fn Instance.close(edit self, now: Moment) -> Verdict<Event> {
+  @circuit.close()
+  @verdict(now, [:end_of_stream(now)])
+}
+
+fn Instance.is_decided(self) -> Bool { @root is some(root) and @circuit.value(root) is not none }
+
+// `cause` is what has just happened.
+fn Instance.verdict(edit self, now: Moment, cause: [Evidence<Event>]) -> Verdict<Event> {
+  root = @root.take() else panic("a verdict comes after the first event")
+  is_satisfied = @circuit.value(root) else panic("the rule has a value")
+  var evidence = replace(edit @circuit, Circuit.new()).explain(root)
+
+  // A window that the end of the stream cuts short never reaches its deadline.
+  if cause is [:end_of_stream(_)] {
+    evidence.retain(item => item is not :deadline(_, _) or item.at() < now)
+  }
+
+  evidence.extend(cause)
+  evidence.sort_by(order_of)
+  evidence.dedup_by(order_of)
+  witness = Witness { decided_at: now, evidence }
+  if is_satisfied { :satisfied(witness) } else { :violated(witness) }
+}
+
+// A deadline comes after the events at its own time, since those are inside its window.
+fn order_of<Event: Owned>(item: Evidence<Event>) -> (Moment, Int, Int) {
+  match item {
+    :event(sighting) => (sighting.at, 0, sighting.position)
+    :deadline(at, opened_by) => (at, 1, opened_by.position)
+    :end_of_stream(at) => (at, 2, 0)
+  }
+}
+
+fn Instance.tidy(edit self) {
+  if @circuit.is_worth_compacting() { @compact() }
+}
+
+fn Instance.compact(edit self) {
+  var compaction = Compaction.new(replace(edit @circuit, Circuit.new()))
+  if edit @root is some(root) { compaction.move(edit root) }
+  for edit future in @futures { future.move(edit compaction) }
+  @circuit = compaction.finish()
+}

@@ -1,0 +1,53 @@
+// A rule in the form that an instance runs. Negations are pushed down to the conditions, so every
+// temporal operator is an until or a since, or the dual of one, with "and" and "or" swapped.
+import ../rules { Rule, Window }
+import ./circuit { Join }
+
+// Each slot is a position in the Plan's `futures`, and in an instance's matching list.
+pub type Node<Condition: Owned> =
+  | test(Condition, expected: Bool)
+  | joined(Join, List<Node<Condition>>)
+  | future(slot: Int, goal: Node<Condition>, hold: Node<Condition>)
+
+// `join` combines the operator's goals, and its dual combines the holds. An operator with no hold,
+// such as `eventually`, is given a constant one that it can ignore.
+pub data Operator { join: Join, window: Window, has_hold: Bool }
+
+pub data Plan<Condition: Owned> { root: Node<Condition>, futures: List<Operator> }
+
+pub fn plan_for<C: Owned + Copy>(rule: Rule<C>) -> Plan<C> {
+  var planner = Planner {}
+  root = planner.node(rule, true)
+  Plan { root, futures: planner.futures }
+}
+
+type Planner { futures: List<Operator> = [] }
+
+// Returns a node that's true when the rule has the expected value.
+fn Planner.node<C: Owned + Copy>(edit self, rule: Rule<C>, expected: Bool) -> Node<C> {
+  some_join: Join = if expected { :either } else { :both }
+  match rule {
+    :holds(condition) => :test(condition, expected)
+    :negate(inner) => @node(inner, not expected)
+    :all_of(parts) => :joined(some_join.dual(), parts.map(part => @node(part, expected)))
+    :any_of(parts) => :joined(some_join, parts.map(part => @node(part, expected)))
+    :always(inner, window) => @future(some_join.dual(), window, @node(inner, expected), none)
+    :eventually(goal, window) => @future(some_join, window, @node(goal, expected), none)
+    :until(hold, goal, window) =>
+      @future(some_join, window, @node(goal, expected), @node(hold, expected))
+    :once(_, _) | :since(_, _, _) => panic("rules can't look back yet")
+  }
+}
+
+fn Planner.future<C: Owned>(
+  edit self,
+  join: Join,
+  window: Window,
+  take goal: Node<C>,
+  take hold: Node<C>?,
+) -> Node<C> {
+  @futures.push(Operator { join, window, has_hold: hold is not none })
+  :future(@futures.size - 1, goal, hold else no_hold(join))
+}
+
+fn no_hold<C: Owned>(join: Join) -> Node<C> { :joined(join.dual(), []) }

@@ -1,0 +1,64 @@
+// Random rules and streams, small enough that windows, ties and conditions keep overlapping.
+import random { Rng }
+
+import ../rules { Rule, Window }
+
+pub fn meets(word: Text, letter: Char) -> Bool { word.chars.has(letter) }
+
+pub fn random_window(edit rng: Rng) -> Window {
+  from = if rng.chance(0.6) { 0s } else { rng.between(1, 4) * 1s }
+  Window { from, to: if rng.chance(0.35) { none } else { from + rng.below(7) * 1s } }
+}
+
+pub fn random_rule(edit rng: Rng, depth: Int) -> Rule<Char> {
+  if depth == 0 or rng.chance(0.1) { return :holds(['a', 'b', 'c'][rng.below(3)]) }
+
+  first = random_rule(edit rng, depth - 1)
+  second = random_rule(edit rng, depth - 1)
+  window = random_window(edit rng)
+  match rng.below(7) {
+    0 => :negate(first)
+    1 => :all_of([first, second, random_rule(edit rng, 0)][..random_count(edit rng)].list())
+    2 => :any_of([first, second, random_rule(edit rng, 0)][..random_count(edit rng)].list())
+    3 => :always(first, window)
+    4 => :eventually(first, window)
+    5 => :until(first, second, window)
+    else => :negate(:until(first, second, window))
+  }
+}
+
+fn random_count(edit rng: Rng) -> Int {
+  if rng.chance(0.7) { 2 } else { rng.below(4) }
+}
+
+// Most random rules are decided at once, or never look past the first event. An operator around
+// one keeps asking it.
+pub fn random_lasting_rule(edit rng: Rng) -> Rule<Char> {
+  inner = random_rule(edit rng, rng.between(1, 4))
+  match rng.below(5) {
+    0 => inner
+    1 => :always(inner, Window {})
+    2 => :eventually(inner, Window {})
+    3 => :always(Rule<Char>.holds('d').implies(inner), Window {})
+    else => :eventually(:all_of([inner, :holds('d')]), Window {})
+  }
+}
+
+// How likely each of the letters a to d is. The extremes keep obligations open for a long time.
+pub fn random_odds(edit rng: Rng) -> List<F64> {
+  List.filled_by(3, _ => [0.03, 0.3, 0.7, 0.97][rng.below(4)]) + [0.15]
+}
+
+pub fn random_word(edit rng: Rng, odds: [F64]) -> Text {
+  var word = ""
+  for i, letter in ['a', 'b', 'c', 'd'] {
+    if rng.chance(odds[i]) { word.push_char(letter) }
+  }
+
+  word
+}
+
+// A gap of a microsecond lands just past a deadline, or just short of one.
+pub fn random_gap(edit rng: Rng) -> Duration {
+  [0s, 0s, 0s, 1s, 1s, 1s, 1s, 2s, 1us, 1s - 1us, 5s][rng.below(11)]
+}

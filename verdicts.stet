@@ -1,0 +1,25 @@
+// What a monitor answers, and the evidence that it gives.
+
+pub module
+
+pub type Verdict<Event: Owned> = undecided | satisfied(Witness<Event>) | violated(Witness<Event>)
+
+// The evidence is in order of time, and its size depends only on the rule. It has whatever settled
+// the verdict, and the events and deadlines that led there. Where a verdict rests on every event in
+// a stretch, as a satisfied `always` does, the events inside the stretch aren't listed.
+pub data Witness<Event: Owned> { decided_at: Moment, evidence: List<Evidence<Event>> }
+
+pub type Evidence<Event: Owned> =
+  | event(Frozen<Sighting<Event>>)
+  | deadline(at: Moment, opened_by: Frozen<Sighting<Event>>)
+  | end_of_stream(at: Moment)
+
+// An event as a monitor saw it. Its position counts its own key's events, from 0.
+pub data Sighting<Event: Owned> { position: Int, at: Moment, event: Event }
+
+pub fn Evidence.at(self) -> Moment {
+  match self {
+    :event(sighting) => sighting.at
+    :deadline(at, _) | :end_of_stream(at) => at
+  }
+}
