@@ -3,11 +3,13 @@ import ../verdicts { Evidence, Sighting, Verdict, Witness }
 import ./circuit { Circuit, Compaction, Wire, neutral }
 import ./future { Future, earlier }
 import ./grounds { Grounds }
+import ./past { Past }
 import ./plan { Node, Plan }
 
 pub type Instance<Event: Owned> {
   circuit: Circuit<Evidence<Event>>,
   futures: List<Future<Event>>,
+  pasts: List<Past<Event>>,
   event_count: Int,
   root: Wire<Evidence<Event>>?,  // The rule's value at the first event, once there has been one.
 }
@@ -16,6 +18,7 @@ pub fn Instance.new<Event: Owned, C: Owned>(plan: Plan<C>) -> Instance<Event> {
   Instance {
     circuit: Circuit.new(),
     futures: plan.futures.map(operator => Future<Event>.new(operator)),
+    pasts: plan.pasts.map(operator => Past<Event>.new(operator)),
     event_count: 0,
     root: none,
   }
@@ -74,6 +77,10 @@ fn Instance.evaluate<Event: Owned, C: Owned>(
       @pass_on(node, sighting, meets)
       value
     }
+    :past(slot, _, _) => {
+      @pass_on(node, sighting, meets)
+      @pasts[slot].ask(edit @circuit, sighting)
+    }
   }
 }
 
@@ -96,6 +103,11 @@ fn Instance.pass_on<Event: Owned, C: Owned>(
       @pass_on(goal, sighting, meets)
       @pass_on(hold, sighting, meets)
     }
+    :past(slot, goal, hold) => {
+      goal_value = @evaluate(goal, sighting, meets)
+      hold_value = @evaluate(hold, sighting, meets)
+      @pasts[slot].feed(edit @circuit, sighting.at, goal_value, hold_value)
+    }
   }
 }
 
@@ -103,6 +115,7 @@ fn Instance.pass_on<Event: Owned, C: Owned>(
 pub fn Instance.next_alarm(self) -> Moment? {
   var alarm: Moment? = none
   for future in @futures { alarm = earlier(alarm, future.next_alarm()) }
+  for past in @pasts { alarm = earlier(alarm, past.next_alarm()) }
   alarm
 }
 
@@ -114,6 +127,10 @@ pub fn Instance.wake(edit self) -> Verdict<Event> {
       deadline = @futures[slot].wake(edit @circuit)
       if @is_decided() { return @verdict(alarm, deadline.facts()) }
     }
+  }
+
+  for edit past in @pasts {
+    while past.next_alarm() == alarm { past.wake(edit @circuit) }
   }
 
   @tidy()
@@ -163,5 +180,6 @@ fn Instance.compact(edit self) {
   var compaction = Compaction.new(replace(edit @circuit, Circuit.new()))
   if edit @root is some(root) { compaction.move(edit root) }
   for edit future in @futures { future.move(edit compaction) }
+  for edit past in @pasts { past.move(edit compaction) }
   @circuit = compaction.finish()
 }

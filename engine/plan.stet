@@ -3,25 +3,30 @@
 import ../rules { Rule, Window }
 import ./circuit { Join }
 
-// Each slot is a position in the Plan's `futures`, and in an instance's matching list.
+// Each slot is a position in the Plan's `futures` or `pasts`, and in an instance's matching list.
 pub type Node<Condition: Owned> =
   | test(Condition, expected: Bool)
   | joined(Join, List<Node<Condition>>)
   | future(slot: Int, goal: Node<Condition>, hold: Node<Condition>)
+  | past(slot: Int, goal: Node<Condition>, hold: Node<Condition>)
 
 // `join` combines the operator's goals, and its dual combines the holds. An operator with no hold,
 // such as `eventually`, is given a constant one that it can ignore.
 pub data Operator { join: Join, window: Window, has_hold: Bool }
 
-pub data Plan<Condition: Owned> { root: Node<Condition>, futures: List<Operator> }
+pub data Plan<Condition: Owned> {
+  root: Node<Condition>,
+  futures: List<Operator>,
+  pasts: List<Operator>,
+}
 
 pub fn plan_for<C: Owned + Copy>(rule: Rule<C>) -> Plan<C> {
   var planner = Planner {}
   root = planner.node(rule, true)
-  Plan { root, futures: planner.futures }
+  Plan { root, futures: planner.futures, pasts: planner.pasts }
 }
 
-type Planner { futures: List<Operator> = [] }
+type Planner { futures: List<Operator> = [], pasts: List<Operator> = [] }
 
 // Returns a node that's true when the rule has the expected value.
 fn Planner.node<C: Owned + Copy>(edit self, rule: Rule<C>, expected: Bool) -> Node<C> {
@@ -35,7 +40,9 @@ fn Planner.node<C: Owned + Copy>(edit self, rule: Rule<C>, expected: Bool) -> No
     :eventually(goal, window) => @future(some_join, window, @node(goal, expected), none)
     :until(hold, goal, window) =>
       @future(some_join, window, @node(goal, expected), @node(hold, expected))
-    :once(_, _) | :since(_, _, _) => panic("rules can't look back yet")
+    :once(goal, window) => @past(some_join, window, @node(goal, expected), none)
+    :since(hold, goal, window) =>
+      @past(some_join, window, @node(goal, expected), @node(hold, expected))
   }
 }
 
@@ -48,6 +55,17 @@ fn Planner.future<C: Owned>(
 ) -> Node<C> {
   @futures.push(Operator { join, window, has_hold: hold is not none })
   :future(@futures.size - 1, goal, hold else no_hold(join))
+}
+
+fn Planner.past<C: Owned>(
+  edit self,
+  join: Join,
+  window: Window,
+  take goal: Node<C>,
+  take hold: Node<C>?,
+) -> Node<C> {
+  @pasts.push(Operator { join, window, has_hold: hold is not none })
+  :past(@pasts.size - 1, goal, hold else no_hold(join))
 }
 
 fn no_hold<C: Owned>(join: Join) -> Node<C> { :joined(join.dual(), []) }

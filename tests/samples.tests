@@ -16,14 +16,17 @@ pub fn random_rule(edit rng: Rng, depth: Int) -> Rule<Char> {
   first = random_rule(edit rng, depth - 1)
   second = random_rule(edit rng, depth - 1)
   window = random_window(edit rng)
-  match rng.below(7) {
+  match rng.below(10) {
     0 => :negate(first)
     1 => :all_of([first, second, random_rule(edit rng, 0)][..random_count(edit rng)].list())
     2 => :any_of([first, second, random_rule(edit rng, 0)][..random_count(edit rng)].list())
     3 => :always(first, window)
     4 => :eventually(first, window)
     5 => :until(first, second, window)
-    else => :negate(:until(first, second, window))
+    6 => :negate(:until(first, second, window))
+    7 => :once(first, window)
+    8 => :since(first, second, window)
+    else => :negate(:since(first, second, window))
   }
 }
 
