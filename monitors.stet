@@ -1,3 +1,120 @@
-// Checks timed rules over event streams.
+// Checks a timed rule over a stream of events, separately for each key. Build the rule with the
+// module `rules`. The answers' types are in `verdicts`.
 
 pub module
+
+import sorted { SortedMap }
+
+import ./engine/instance { Instance }
+import ./engine/plan { Plan, plan_for }
+import ./rules { Rule }
+import ./verdicts { Verdict }
+
+pub type Monitor<Event: Owned, Condition: Owned + Copy, K: Key + Owned + Copy> {
+  plan: Plan<Condition>,
+  meets: fn(Event, Condition) -> Bool,
+  key_of: fn(Event) -> K,
+  pub readonly now: Moment?,  // The latest time that was given, if there has been one.
+  live: Map<K, State<Event>>,
+  alarms: SortedMap<(Moment, Int), K>,  // At most one for each key, by time and serial number.
+  next_serial: Int,
+}
+
+type State<Event: Owned> = watching(Watch<Event>) | decided(Verdict<Event>)
+
+// Serial numbers count the keys as they start. `alarm` is the key's time in the monitor's `alarms`.
+type Watch<Event: Owned> { instance: Instance<Event>, serial: Int, alarm: Moment? }
+
+// A verdict that has just been reached. It's never `undecided`.
+pub data Report<Event: Owned, K: Owned> { key: K, verdict: Verdict<Event> }
+
+pub data Backdated { at: Moment, now: Moment }
+
+Backdated is Shown {
+  fn text(self) -> Text { "{@at} is before the monitor's clock, which is at {@now}" }
+}
+
+// `meets` says whether an event meets a condition. It's called only where the answer is needed.
+pub fn Monitor.new(
+  rule: Rule<Condition>,
+  take meets: fn(Event, Condition) -> Bool,
+  take key_of: fn(Event) -> K,
+) -> Monitor<Event, Condition, K> {
+  Monitor {
+    plan: plan_for(rule),
+    meets,
+    key_of,
+    now: none,
+    live: Map(),
+    alarms: SortedMap.new(),
+    next_serial: 0,
+  }
+}
+
+// Returns none for a key that isn't live.
+pub fn Monitor.verdict(self, key: K) -> Verdict<Event>? {
+  match try @live.get(key) {
+    :watching(_) => :undecided
+    :decided(verdict) => verdict
+  }
+}
+
+// Advances the clock to `at`, and then gives the event to its key. Returns the verdicts that were
+// reached for any key, oldest first. Events may share a time.
+pub fn Monitor.observe(edit self, at: Moment, take event: Event) -> List<Report<Event, K>>
+    fails Backdated {
+  var reports = @advance(at)
+  key = @key_of(event)
+  if not @live.has(key) { @start(key) }
+  if edit @live[key] is :watching(watch) {
+    verdict = watch.instance.observe(@plan, at, event, @meets)
+    @record(key, verdict, edit reports)
+  }
+
+  reports
+}
+
+// Says that every event before `to` has been observed. Returns the verdicts that follow from the
+// deadlines before `to`, oldest first. One at exactly `to` can still be met.
+pub fn Monitor.advance(edit self, to: Moment) -> List<Report<Event, K>> fails Backdated {
+  if @now is some(now) and to < now { fail Backdated { at: to, now } }
+
+  @now = to
+  var reports = List<Report<Event, K>>()
+  while @alarms.first() is some(alarm) and alarm.key.0 < to {
+    key = copy alarm.value
+    :watching(watch) = edit @live[key] else panic("only an undecided key has an alarm")
+    verdict = watch.instance.wake()
+    @record(key, verdict, edit reports)
+  }
+
+  reports
+}
+
+fn Monitor.start(edit self, key: K) {
+  instance = Instance<Event>.new(@plan)
+  @live[key] = :watching(Watch { instance, serial: @next_serial, alarm: none })
+  @next_serial += 1
+}
+
+// Takes the answer that a key's instance has just given. It either sets the key's next alarm, or
+// replaces the instance with its verdict.
+fn Monitor.record(
+  edit self,
+  key: K,
+  take verdict: Verdict<Event>,
+  edit reports: List<Report<Event, K>>,
+) {
+  :watching(watch) = edit @live[key] else panic("only an undecided key has an instance")
+  alarm = if verdict is :undecided { watch.instance.next_alarm() } else { none }
+  if alarm != watch.alarm {
+    if watch.alarm is some(at) { _ = @alarms.remove((at, watch.serial)) }
+    if alarm is some(at) { _ = @alarms.put((at, watch.serial), key) }
+    watch.alarm = alarm
+  }
+
+  if verdict is not :undecided {
+    @live[key] = :decided(verdict)
+    reports.push(Report { key, verdict })
+  }
+}

@@ -1,0 +1,70 @@
+import ./rules { always, at_least, between, eventually, holds, negate, once, within }
+import ./tests/model { second }
+import ./tests/scripted { Note, describe, monitor_for, play }
+
+// Every request is answered within five seconds.
+fn answered() -> Rule<Char> {
+  always(holds('r').implies(eventually(holds('a'), within(5s))))
+}
+
+test "silence settles a deadline, but only once the clock is past it" {
+  var monitor = monitor_for(answered())
+  expect play(edit monitor, 1, "0r 5a 7r 8r 9x").is_empty()
+  expect monitor.advance(second(12)).is_empty() and describe(monitor.verdict(1)) == "undecided"
+
+  reports = monitor.advance(second(12) + 1us)
+  expect reports.size == 1 and reports[0].key == 1 and monitor.verdict(1) == reports[0].verdict
+  expect describe(monitor.verdict(1)) == "violated at 12: 7r, deadline 12 from 7r"
+}
+
+test "one key's event moves the clock for all, but answers only its own request" {
+  var monitor = monitor_for(answered())
+  _ = play(edit monitor, 1, "0r")
+  _ = play(edit monitor, 2, "1r 2a")
+  expect play(edit monitor, 2, "6x").map(report => report.key) == [1]
+  expect describe(monitor.verdict(2)) == "undecided" and describe(monitor.verdict(3)) == "not live"
+}
+
+test "reports come in order of time, and then of when their keys started" {
+  var monitor = monitor_for(answered())
+  for key in [7, 3, 5] { _ = play(edit monitor, key, "0x") }
+  _ = play(edit monitor, 5, "1r")
+  for key in [3, 7] { _ = play(edit monitor, key, "2r") }
+  expect monitor.advance(second(99)).map(report => report.key) == [5, 7, 3]
+}
+
+test "a verdict is reported once, and later events don't change it" {
+  var monitor = monitor_for(answered())
+  expect play(edit monitor, 1, "0r 6a 7r 20a").size == 1
+  expect describe(monitor.verdict(1)) == "violated at 5: 0r, deadline 5 from 0r"
+  expect monitor.now == second(20) and monitor.alarms.is_empty()
+}
+
+test "a backdated event or advance is refused, and changes nothing" {
+  var monitor = monitor_for(answered())
+  _ = play(edit monitor, 1, "3r")
+  _ = monitor.advance(second(7))
+  expect play(edit monitor, 1, "6a") fails Backdated { at: second(6), now: second(7) }
+  expect play(edit monitor, 2, "6r") fails Backdated { at: second(6), now: second(7) }
+  expect monitor.advance(second(7) - 1us) fails Backdated { .. }
+  expect monitor.now == second(7) and monitor.verdict(2) is none
+
+  _ = monitor.advance(second(9))
+  expect describe(monitor.verdict(1)) == "violated at 8: 3r, deadline 8 from 3r"
+}
+
+test "windows stay exact at the ends of time" {
+  first = Moment.checked_from_micros(-(1 << 59)) else panic("that's the first Moment")
+  last = Moment.checked_from_micros(1 << 59) else panic("that's the last Moment")
+  note = Note { key: 1, word: "a" }
+
+  var early = monitor_for(eventually(holds('a'), at_least(2s)))
+  for at in [last - 1s, last] { expect early.observe(at, note).is_empty() }
+
+  var waiting = monitor_for(eventually(holds('b'), within(2s)))
+  expect waiting.observe(last - 1s, note).is_empty() and waiting.advance(last).is_empty()
+
+  var longest = monitor_for(always(negate(once(holds('a'), between(last - first, last - first)))))
+  for at in [first, last - 1us] { expect longest.observe(at, note).is_empty() }
+  expect longest.observe(last, note) is [Report { verdict: :violated(_), .. }]
+}

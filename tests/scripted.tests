@@ -1,0 +1,43 @@
+// A monitor for tests, whose events are words with a key, and whose conditions are letters.
+import ../monitors { Monitor, Report }
+import ../rules { Rule }
+import ../verdicts { Evidence, Verdict }
+import ./model { entries_of }
+
+pub data Note { key: Int, word: Text }
+
+pub type NoteMonitor = Monitor<Note, Char, Int>
+
+fn has_letter(note: Note, letter: Char) -> Bool { note.word.chars.has(letter) }
+fn key_of(note: Note) -> Int { note.key }
+
+pub fn monitor_for(rule: Rule<Char>) -> NoteMonitor { Monitor.new(rule, has_letter, key_of) }
+
+// Gives a key the events in a script such as "0a 3 5ab".
+pub fn play(edit monitor: NoteMonitor, key: Int, script: Str) -> List<Report<Note, Int>> {
+  var reports = List<Report<Note, Int>>()
+  for entry in entries_of(script) {
+    reports += monitor.observe(entry.at, Note { key, word: entry.word })
+  }
+
+  reports
+}
+
+// Writes a verdict as in "violated at 5: 0a, deadline 5 from 0a".
+pub fn describe(verdict: Verdict<Note>?) -> Text {
+  (name, witness) = match verdict else return "not live" {
+    :undecided => return "undecided"
+    :satisfied(found) => ("satisfied", found)
+    :violated(found) => ("violated", found)
+  }
+
+  "{name} at {witness.decided_at.seconds()}: {witness.evidence.map(describe_evidence).join(", ")}"
+}
+
+fn describe_evidence(item: Evidence<Note>) -> Text {
+  match item {
+    :event(seen) => "{seen.at.seconds()}{seen.event.word}"
+    :deadline(at, seen) => "deadline {at.seconds()} from {seen.at.seconds()}{seen.event.word}"
+    :end_of_stream(at) => "end {at.seconds()}"
+  }
+}
