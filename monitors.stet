@@ -59,6 +59,9 @@ pub fn Monitor.verdict(self, key: K) -> Verdict<Event>? {
   }
 }
 
+// A key is live from its first event until it's retired or closed, even once it has a verdict.
+pub fn Monitor.live_keys(self) -> List<K> { @live.keys() }
+
 // Advances the clock to `at`, and then gives the event to its key. Returns the verdicts that were
 // reached for any key, oldest first. Events may share a time.
 pub fn Monitor.observe(edit self, at: Moment, take event: Event) -> List<Report<Event, K>>
@@ -89,6 +92,51 @@ pub fn Monitor.advance(edit self, to: Moment) -> List<Report<Event, K>> fails Ba
   }
 
   reports
+}
+
+// Forgets a key without judging what's unfinished, and returns its verdict so far. Another event
+// for that key would start it afresh.
+pub fn Monitor.retire(edit self, key: K) -> Verdict<Event>? {
+  match take try @remove(key) {
+    :watching(_) => :undecided
+    :decided(verdict) => verdict
+  }
+}
+
+// Says that a key has had its last event, and retires it. The verdict is never `undecided`: an
+// `eventually` or `until` that's still waiting is false, and an unbroken `always` is true.
+pub fn Monitor.close(edit self, key: K) -> Verdict<Event>? {
+  match take try @remove(key) {
+    :watching(watch) => watch.instance.close(@now else panic("a live key has had an event"))
+    :decided(verdict) => verdict
+  }
+}
+
+// Says that the whole stream has ended, and closes every undecided key, in the order that they
+// started. If the stream was only cut off, don't call this, since those keys really are undecided.
+pub fn Monitor.finish(take self) -> List<Report<Event, K>> {
+  now = @now else return []
+  var watches = List<(K, Watch<Event>)>()
+  for (key, state) in take @live.into_list() {
+    if take state is :watching(watch) { watches.push((key, watch)) }
+  }
+
+  watches.sort_by_int(((_, watch)) => watch.serial)
+  var reports = List<Report<Event, K>>()
+  for (key, watch) in take watches {
+    reports.push(Report { key, verdict: watch.instance.close(now) })
+  }
+
+  reports
+}
+
+fn Monitor.remove(edit self, key: K) -> State<Event>? {
+  state = try @live.swap_remove(key)
+  if state is :watching(watch) and watch.alarm is some(at) {
+    _ = @alarms.remove((at, watch.serial))
+  }
+
+  state
 }
 
 fn Monitor.start(edit self, key: K) {

@@ -68,3 +68,39 @@ test "windows stay exact at the ends of time" {
   for at in [first, last - 1us] { expect longest.observe(at, note).is_empty() }
   expect longest.observe(last, note) is [Report { verdict: :violated(_), .. }]
 }
+
+test "retiring a key drops its obligations, and its next event starts afresh" {
+  var monitor = monitor_for(answered())
+  _ = play(edit monitor, 1, "0r")
+  expect describe(monitor.retire(1)) == "undecided" and monitor.retire(1) is none
+  expect monitor.live_keys().is_empty() and monitor.alarms.is_empty()
+
+  expect play(edit monitor, 1, "4r 8x").is_empty() and monitor.live_keys() == [1]
+  _ = monitor.advance(second(10))
+  expect describe(monitor.retire(1)) == "violated at 9: 4r, deadline 9 from 4r"
+}
+
+test "closing a key judges what's unfinished, and cites no deadline that hasn't elapsed" {
+  var monitor = monitor_for(answered())
+  _ = play(edit monitor, 1, "0r 1a")
+  _ = play(edit monitor, 2, "2r 3r 7x")
+  expect describe(monitor.close(1)) == "satisfied at 7: 0r, end 7"
+  expect describe(monitor.close(2)) == "violated at 7: 2r, end 7"
+  expect monitor.close(2) is none and monitor.live_keys().is_empty() and monitor.alarms.is_empty()
+}
+
+test "closing a key doesn't change the verdict that it has" {
+  var monitor = monitor_for(answered())
+  _ = play(edit monitor, 1, "0r 6a")
+  expect describe(monitor.close(1)) == "violated at 5: 0r, deadline 5 from 0r"
+}
+
+test "finishing reports the undecided keys in the order that they started" {
+  expect monitor_for(answered()).finish().is_empty()
+
+  var monitor = monitor_for(answered())
+  for key, script in ["0x", "0r", "6x", "6r"] { _ = play(edit monitor, key, script) }
+  _ = monitor.retire(0)
+  expect monitor.finish().map(report => "{report.key} {describe(report.verdict)}")
+    == ["2 satisfied at 6: 6x, end 6", "3 violated at 6: 6r, end 6"]
+}

@@ -138,7 +138,7 @@ pub fn Instance.wake(edit self) -> Verdict<Event> {
 }
 
 // Gives the verdict for a stream that ends at `now`.
-pub fn Instance.close(edit self, now: Moment) -> Verdict<Event> {
+pub fn Instance.close(take self, now: Moment) -> Verdict<Event> {
   @circuit.close()
   @verdict(now, [:end_of_stream(now)])
 }
