@@ -1,0 +1,100 @@
+// Checks a witness against a key's history, from the operators' meanings alone.
+import ../rules { Rule, Window }
+import ../verdicts { Evidence, Sighting, Witness }
+import ./model { History, Truth, is_in }
+import ./scripted { Note }
+
+// `history` is as it stood when the verdict was reported.
+pub data Case { history: History, witness: Witness<Note> }
+
+pub fn Case.is_genuine(self, key: Int) -> Bool {
+  times = @witness.evidence.map(item => item.at())
+  times.is_sorted()
+    and times.last() == @witness.decided_at
+    and @witness.evidence.all(item => match item {
+      :event(seen) => @happened(key, seen)
+      :deadline(at, seen) => @happened(key, seen) and seen.at <= at < @history.now
+      :end_of_stream(at) => @history.has_ended and at == @history.now
+    })
+}
+
+fn Case.happened(self, key: Int, seen: Sighting<Note>) -> Bool {
+  entry = @history.entries.get(seen.position) else return false
+  entry.at == seen.at and seen.event == Note { key, word: entry.word }
+}
+
+// Whether the rule has this value at an entry, for a reason that the witness cites.
+pub fn Case.shows(self, rule: Rule<Char>, at: Int, value: Bool) -> Bool {
+  if @history.truths(rule)[at] != if value { Truth.yes } else { Truth.no } { return false }
+
+  match rule {
+    :holds(_) => @cites_event(at)
+    :negate(inner) => @shows(inner, at, not value)
+    :all_of(parts) if value => parts.all(part => @shows(part, at, true))
+    :any_of(parts) if not value => parts.all(part => @shows(part, at, false))
+    :all_of(parts) | :any_of(parts) => parts.any(part => @shows(part, at, value))
+    :always(inner, window) => @shows(:eventually(:negate(inner), window), at, not value)
+    :eventually(goal, window) => @shows(:until(:all_of([]), goal, window), at, value)
+    :once(goal, window) => @shows(:since(:all_of([]), goal, window), at, value)
+    :until(hold, goal, window) => {
+      path = List.filled_by(@history.entries.size - at, i => at + i)
+      @shows_search(hold, goal, window, path, value, @cites_end_of(at, window))
+    }
+    :since(hold, goal, window) => {
+      @shows_search(hold, goal, window, List.filled_by(at + 1, i => at - i), value, true)
+    }
+  }
+}
+
+// An until or a since searches along a path of entries. If it's true, the goal has to be shown. If
+// it's false, its start has to be, and then either a broken hold or the end of the window.
+fn Case.shows_search(
+  self,
+  hold: Rule<Char>,
+  goal: Rule<Char>,
+  window: Window,
+  path: [Int],
+  value: Bool,
+  is_end_shown: Bool,
+) -> Bool {
+  if not value and not @cites_event(path[0]) { return false }
+
+  holds = @history.truths(hold)
+  goals = @history.truths(goal)
+  for at in path {
+    is_inside = is_in(window, (@history.entries[at].at - @history.entries[path[0]].at).abs())
+    if value {
+      if is_inside and @shows(goal, at, true) { return true }
+      if holds[at] != :yes { return false }
+    } else {
+      if is_inside and goals[at] != :no { return false }
+      if @shows(hold, at, false) { return true }
+    }
+  }
+
+  not value and is_end_shown
+}
+
+fn Case.cites_event(self, position: Int) -> Bool {
+  @witness.evidence.any(item => item is :event(seen) and seen.position == position)
+}
+
+fn Case.cites_end_of(self, start: Int, window: Window) -> Bool {
+  @witness.evidence.any(item => match item {
+    :event(_) => false
+    :deadline(at, seen) => seen.position == start and at - seen.at == window.to
+    :end_of_stream(_) => true
+  })
+}
+
+// The most that a rule needs to cite, apart from whatever settled it.
+pub fn most_evidence(rule: Rule<Char>) -> Int {
+  match rule {
+    :holds(_) => 1
+    :negate(inner) => most_evidence(inner)
+    :all_of(parts) | :any_of(parts) => parts.sum(most_evidence)
+    :always(goal, _) | :eventually(goal, _) | :once(goal, _) => max(2, most_evidence(goal))
+    :until(hold, goal, _) | :since(hold, goal, _) =>
+      max(2, max(2 * most_evidence(goal), 1 + most_evidence(hold)))
+  }
+}
