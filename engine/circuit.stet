@@ -5,7 +5,7 @@
 // once, so the work is constant for each gate, however many others are waiting.
 import ./grounds { Grounds }
 
-part compaction
+part compaction, merging
 
 // One operand with the decisive value gives a gate that value. The other value is neutral.
 pub table Join | decisive: Bool {

@@ -14,18 +14,21 @@ pub fn Circuit.is_worth_compacting(self) -> Bool {
 // The circuit's owner passes in each wire and input that it holds, and then calls `finish`.
 pub type Compaction<Fact: Owned> {
   source: Circuit<Fact>,
-  target: Circuit<Fact>,
+  target: Merger<Fact>,
   moved: List<Wire<Fact>?>,  // What each of the source's gates has become.
 }
 
 pub fn Compaction.new(take source: Circuit<Fact>) -> Compaction<Fact> {
   moved = List<Wire<Fact>?>.filled(source.size(), none)
-  Compaction { source, target: Circuit<Fact>.new(), moved }
+  Compaction { source, target: Merger { circuit: Circuit<Fact>.new() }, moved }
 }
 
+// The links that were merged away are still in the new circuit, until another compaction.
+pub fn Compaction.has_merged(self) -> Bool { @target.has_merged }
+
 pub fn Compaction.finish(take self) -> Circuit<Fact> {
-  @target.compacted_size = @target.size()
-  take @target
+  @target.circuit.compacted_size = @target.circuit.size()
+  take @target.circuit
 }
 
 // A wire that has a value comes out fixed, with its grounds.
@@ -58,7 +61,7 @@ fn Compaction.try_move(edit self, id: Int) -> Progress<Fact> {
   if @moved[id] is some(wire) { return :done(wire) }
 
   match @source.gates[id].logic {
-    :input(at_end) => :done(@target.input(at_end).wire())
+    :input(at_end) => :done(@target.input(at_end))
     :formula(formula) => {
       if @source.sole_operand(formula) is some(operand) { return @progress_of(operand) }
 

@@ -173,13 +173,20 @@ fn order_of<Event: Owned>(item: Evidence<Event>) -> (Moment, Int, Int) {
 }
 
 fn Instance.tidy(edit self) {
-  if @circuit.is_worth_compacting() { @compact() }
+  if not @circuit.is_worth_compacting() { return }
+
+  // Without the second pass, merged links would count as live, and put off the next compaction for
+  // longer each time.
+  if @compact() { _ = @compact() }
 }
 
-fn Instance.compact(edit self) {
+// Returns true if it merged any obligations.
+fn Instance.compact(edit self) -> Bool {
   var compaction = Compaction.new(replace(edit @circuit, Circuit.new()))
   if edit @root is some(root) { compaction.move(edit root) }
   for edit future in @futures { future.move(edit compaction) }
   for edit past in @pasts { past.move(edit compaction) }
+  has_merged = compaction.has_merged()
   @circuit = compaction.finish()
+  has_merged
 }
