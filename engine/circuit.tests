@@ -71,3 +71,22 @@ test "compaction keeps only what's still unknown, and that goes on working" {
   circuit.define(tail, fact(false, 'b'))
   expect circuit.value(head) == false and circuit.explain(head) == ['b']
 }
+
+// Compacts a chain that goes three times through the same obligations.
+fn compacted_cycle(obligation_count: Size) -> Circuit<Char> {
+  var circuit = Circuit<Char>.new(), tail = circuit.input(true), head = tail.wire<Char>()
+  obligations = List.filled_by(obligation_count, _ => circuit.input(false))
+  for obligation in obligations + obligations + obligations {
+    tail = circuit.extend(tail, :both, obligation.wire()) else panic("the answer is unknown")
+  }
+
+  var compaction = Compaction<Char>.new(circuit)
+  compaction.move(edit head)
+  compaction.finish()
+}
+
+test "merging a long chain doesn't make a quadratic number of copies" {
+  for count in [most_links_to_copy, most_links_to_copy + 2, 1000] {
+    expect compacted_cycle(count).size() <= 4 * count * most_links_to_copy
+  }
+}

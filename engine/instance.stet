@@ -32,8 +32,6 @@ pub fn Instance.observe<Event: Owned, C: Owned>(
   take event: Event,
   meets: fn(Event, C) -> Bool,
 ) -> Verdict<Event> {
-  require at <= (@next_alarm() else at)
-
   sighting = Frozen.of(Sighting { position: @event_count, at, event })
   @event_count += 1
   if @root is none {

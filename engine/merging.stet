@@ -7,7 +7,11 @@
 
 part of circuit
 
-// Builds a circuit in which no gate has a value yet, and no chain has a redundant link.
+// Removing a repeat copies the links before it. With no limit, a chain of thousands of different
+// obligations would take quadratic time and memory. A repeat that's further away is just kept.
+const most_links_to_copy = 32
+
+// Builds a circuit in which no gate has a value yet, and leaves out redundant links.
 type Merger<Fact: Owned> {
   circuit: Circuit<Fact>,
   shapes: List<Shape> = [],  // One for each gate.
@@ -48,6 +52,7 @@ fn Merger.build_without_repeat(
     link = @link_at(next) else return @add(head)
     next = link.second
     if link.join == head.join and @class_of(link.first) == class { break }
+    if kept.size == most_links_to_copy { return @add(head) }
     kept.push(link)
   }
 
