@@ -1,0 +1,94 @@
+// Runs long streams through the built package, and fails if memory grows with their length, or
+// faster than their windows do.
+import random
+import unix { Process }
+
+import ../monitors { Monitor }
+import ../rules {
+  Rule, all_of, always, between, eventually, holds, negate, once, since, until, within,
+}
+
+const long_stream = 1_000_000
+
+// Keeping even 16 bytes for each event of a long stream would go over this.
+const flat_limit = 12_000_000
+
+type Kind = request | answer | noise | missing
+
+data Event { key: Int, kind: Kind }
+
+data Failed { why: Text }
+
+fn is_kind(event: Event, kind: Kind) -> Bool { event.kind == kind }
+fn key_of(event: Event) -> Int { event.key }
+
+fn on_request(rule: Rule<Kind>) -> Rule<Kind> { always(holds(Kind.request).implies(rule)) }
+fn answer() -> Rule<Kind> { holds(Kind.answer) }
+fn missing() -> Rule<Kind> { holds(Kind.missing) }
+
+fn main() {
+  baseline = peak_memory()
+  run("answered in time", on_request(eventually(answer(), within(1s))))
+  run("never answered", on_request(eventually(missing())))
+  run("always inside always", on_request(always(negate(missing()))))
+  run("since, with no window", on_request(negate(since(negate(answer()), missing()))))
+  run(
+    "since, waiting on the future",
+    on_request(since(always(negate(missing())), eventually(missing()))),
+  )
+  run("nested windows", nested_windows(100ms), 200_000)
+  run_orders()
+  if peak_memory() - baseline > flat_limit { fail Failed { why: "memory grew with the stream" } }
+
+  // Five times the width may take five times the memory, and twice that if a list has just doubled.
+  // Quadratic memory would take 25 times as much.
+  run("nested windows, 5,000 events wide", nested_windows(5s), 50_000)
+  narrow = peak_memory()
+  run("nested windows, 25,000 events wide", nested_windows(25s), 250_000)
+  if peak_memory() > 10 * narrow { fail Failed { why: "memory grew faster than the windows" } }
+}
+
+fn nested_windows(width: Duration) -> Rule<Kind> {
+  window = between(width, 2 * width)
+  calm = always(negate(missing()), window)
+  was_missing = once(eventually(missing(), within(width)), window)
+  on_request(until(negate(was_missing), all_of([answer(), calm]), window))
+}
+
+// One key gets an event every millisecond, and has to stay undecided.
+fn run(name: Str, rule: Rule<Kind>, event_count: Int = long_stream) {
+  started = Clock.monotonic()
+  var monitor = Monitor.new(rule, is_kind, key_of), rng = random.new(1)
+  for n in 0..event_count {
+    event = Event { key: 0, kind: Kind.all[rng.below(3)] }
+    if not monitor.observe(Moment.epoch() + n * 1ms, event).is_empty() {
+      fail Failed { why: "{name} was decided early" }
+    }
+  }
+
+  print_cost(name, started, event_count)
+}
+
+// Keys come and go, a thousand at a time, with deadlines that are far off.
+fn run_orders() {
+  started = Clock.monotonic()
+  var monitor = Monitor.new(on_request(eventually(answer(), within(24h))), is_kind, key_of)
+  for n in 0..long_stream {
+    _ = monitor.observe(Moment.epoch() + n * 1ms, Event { key: n, kind: :request })
+    if n >= 1000 and monitor.close(n - 1000) is not some(:violated(_)) {
+      fail Failed { why: "an unanswered order wasn't violated" }
+    }
+  }
+
+  print_cost("a new key for each event", started, long_stream)
+}
+
+fn print_cost(name: Str, started: MonotonicTime, event_count: Int) {
+  nanoseconds = (Clock.monotonic() - started).micros() * 1000 / event_count
+  Console.print("{name}: {nanoseconds} ns an event, peak {peak_memory() / 1_000_000} MB")
+}
+
+fn peak_memory() -> Int {
+  :ok(_, _, bytes) = Process.resource_usage() else fail Failed { why: "can't measure memory" }
+  bytes
+}
