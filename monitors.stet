@@ -8,7 +8,7 @@ import sorted { SortedMap }
 import ./engine/instance { Instance }
 import ./engine/plan { Plan, plan_for }
 import ./rules { Rule }
-import ./verdicts { Verdict }
+import ./verdicts { Decided, Verdict }
 
 pub type Monitor<Event: Owned, Condition: Owned + Copy, K: Key + Owned + Copy> {
   plan: Plan<Condition>,
@@ -20,13 +20,13 @@ pub type Monitor<Event: Owned, Condition: Owned + Copy, K: Key + Owned + Copy> {
   next_serial: Int,
 }
 
-type State<Event: Owned> = watching(Watch<Event>) | decided(Verdict<Event>)
+type State<Event: Owned> = watching(Watch<Event>) | decided(Decided<Event>)
 
 // Serial numbers count the keys as they start. `alarm` is the key's time in the monitor's `alarms`.
 type Watch<Event: Owned> { instance: Instance<Event>, serial: Int, alarm: Moment? }
 
-// A verdict that has just been reached. It's never `undecided`.
-pub data Report<Event: Owned, K: Owned> { key: K, verdict: Verdict<Event> }
+// A verdict that has just been reached.
+pub data Report<Event: Owned, K: Owned> { key: K, verdict: Decided<Event> }
 
 pub data Backdated { at: Moment, now: Moment }
 
@@ -66,25 +66,30 @@ pub fn Monitor.live_keys(self) -> List<K> { @live.keys() }
 // reached for any key, oldest first. Events may share a time.
 pub fn Monitor.observe(edit self, at: Moment, take event: Event) -> List<Report<Event, K>>
     fails Backdated {
+  claim fails == (old @now is some(now) and at < now)
+  claim if succeeds { @now == at } else { identical(self, old self) }
+  claim @keeps_verdicts_of(old self)
+
   var reports = @advance(at)
   key = @key_of(event)
-  if not @live.has(key) { @start(key) }
-  if edit @live[key] is :watching(watch) {
-    verdict = watch.instance.observe(@plan, at, event, @meets)
-    @record(key, verdict, edit reports)
-  }
-
+  @deliver(key, at, event, edit reports)
   reports
 }
 
 // Says that every event before `to` has been observed. Returns the verdicts that follow from the
 // deadlines before `to`, oldest first. One at exactly `to` can still be met.
 pub fn Monitor.advance(edit self, to: Moment) -> List<Report<Event, K>> fails Backdated {
+  claim fails == (old @now is some(now) and to < now)
+  claim if succeeds { @now == to } else { identical(self, old self) }
+  claim @keeps_verdicts_of(old self)
+
   if @now is some(now) and to < now { fail Backdated { at: to, now } }
 
   @now = to
   var reports = List<Report<Event, K>>()
   while @alarms.first() is some(alarm) and alarm.key.0 < to {
+    invariant @now == to and @keeps_verdicts_of(old self)
+
     key = copy alarm.value
     :watching(watch) = edit @live[key] else panic("only an undecided key has an alarm")
     verdict = watch.instance.wake()
@@ -97,6 +102,9 @@ pub fn Monitor.advance(edit self, to: Moment) -> List<Report<Event, K>> fails Ba
 // Forgets a key without judging what's unfinished, and returns its verdict so far. Another event
 // for that key would start it afresh.
 pub fn Monitor.retire(edit self, key: K) -> Verdict<Event>? {
+  claim identical(result, (old self).verdict(key))
+  claim @verdict(key) is none and @differs_only_at(key, old self)
+
   match take try @remove(key) {
     :watching(_) => :undecided
     :decided(verdict) => verdict
@@ -106,6 +114,14 @@ pub fn Monitor.retire(edit self, key: K) -> Verdict<Event>? {
 // Says that a key has had its last event, and retires it. The verdict is never `undecided`: an
 // `eventually` or `until` that's still waiting is false, and an unbroken `always` is true.
 pub fn Monitor.close(edit self, key: K) -> Verdict<Event>? {
+  claim if (old self).verdict(key) is some(:undecided) {
+    result is some(verdict) and verdict is not :undecided
+  } else {
+    identical(result, (old self).verdict(key))
+  }
+
+  claim @verdict(key) is none and @differs_only_at(key, old self)
+
   match take try @remove(key) {
     :watching(watch) => watch.instance.close(@now else panic("a live key has had an event"))
     :decided(verdict) => verdict
@@ -139,6 +155,22 @@ fn Monitor.remove(edit self, key: K) -> State<Event>? {
   state
 }
 
+fn Monitor.deliver(
+  edit self,
+  key: K,
+  at: Moment,
+  take event: Event,
+  edit reports: List<Report<Event, K>>,
+) {
+  claim @differs_only_at(key, old self) and @keeps_verdicts_of(old self)
+
+  if not @live.has(key) { @start(key) }
+  if edit @live[key] is :watching(watch) {
+    verdict = watch.instance.observe(@plan, at, event, @meets)
+    @record(key, verdict, edit reports)
+  }
+}
+
 fn Monitor.start(edit self, key: K) {
   instance = Instance<Event>.new(@plan)
   @live[key] = :watching(Watch { instance, serial: @next_serial, alarm: none })
@@ -153,6 +185,8 @@ fn Monitor.record(
   take verdict: Verdict<Event>,
   edit reports: List<Report<Event, K>>,
 ) {
+  claim @differs_only_at(key, old self)
+
   :watching(watch) = edit @live[key] else panic("only an undecided key has an instance")
   alarm = if verdict is :undecided { watch.instance.next_alarm() } else { none }
   if alarm != watch.alarm {
@@ -164,5 +198,21 @@ fn Monitor.record(
   if verdict is not :undecided {
     @live[key] = :decided(verdict)
     reports.push(Report { key, verdict })
+  }
+}
+
+// Every key that was satisfied or violated still is, with the same witness.
+pub spec fn Monitor.keeps_verdicts_of(self, earlier: Monitor<Event, Condition, K>) -> Bool {
+  every key: K {
+    if earlier.verdict(key) is some(:satisfied(_) | :violated(_)) {
+      identical(@verdict(key), earlier.verdict(key))
+    }
+  }
+}
+
+// No other key's verdict or progress is different.
+spec fn Monitor.differs_only_at(self, key: K, earlier: Monitor<Event, Condition, K>) -> Bool {
+  @now == earlier.now and every other: K {
+    other == key or identical(@live.get(other), earlier.live.get(other))
   }
 }

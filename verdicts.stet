@@ -4,6 +4,8 @@ pub module
 
 pub type Verdict<Event: Owned> = undecided | satisfied(Witness<Event>) | violated(Witness<Event>)
 
+pub type Decided<Event: Owned> = Verdict<Event> where it is not :undecided
+
 // The evidence is in order of time, and its size depends only on the rule. It has whatever settled
 // the verdict, and the events and deadlines that led there. Where a verdict rests on every event in
 // a stretch, as a satisfied `always` does, the events inside the stretch aren't listed.

@@ -48,7 +48,7 @@ fn print_reports(reports: [Report<Event, Text>]) {
     (outcome, witness) = match report.verdict {
       :satisfied(found) => ("satisfied", found)
       :violated(found) => ("violated", found)
-      :undecided => panic("only verdicts are reported")
+      :undecided => never
     }
 
     Console.print("order {report.key}: {outcome}")

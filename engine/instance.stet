@@ -137,6 +137,8 @@ pub fn Instance.wake(edit self) -> Verdict<Event> {
 
 // Gives the verdict for a stream that ends at `now`.
 pub fn Instance.close(take self, now: Moment) -> Verdict<Event> {
+  claim result is not :undecided
+
   @circuit.close()
   @verdict(now, [:end_of_stream(now)])
 }
