@@ -18,3 +18,13 @@
 5. A backdated event is refused, and changes nothing.
 6. Memory grows with live keys, open obligations and events inside time windows, and never just
    with the length of the stream.
+
+## Other rules
+- Events at the same time keep the order in which they were observed. An answer that's observed
+  before a request doesn't answer it, even if they share a time.
+- Reports come in order of time. Deadlines that tie are in the order in which their keys started.
+- A verdict that a deadline settles is dated at that deadline, however late the clock got there.
+- `close` and `finish` treat a deadline that hasn't elapsed as one that can no longer be met. They
+  cite the end of the stream in its place.
+- The function that tests conditions may be skipped where its answer can't matter.
+- The table of keys keeps the room that it needed at its fullest.

@@ -1,3 +1,112 @@
 # monitors
 
-A Stet package that checks timed rules over event streams. SPEC.md says what it has to do.
+A Stet package that checks timed rules over a stream of events. For each key, such as an order or a
+robot, it answers satisfied, violated or undecided, and cites the events and deadlines that show why.
+
+Add it to your program with `stet add PATH/TO/THIS/FOLDER acme/monitors`, with any scope in place of
+`acme`. It uses no ports and never reads a clock: you give it each time.
+
+```stet
+import acme/monitors { Monitor }
+import acme/monitors/rules { always, eventually, holds, within }
+
+type Kind = request | answer
+
+data Message { client: Text, kind: Kind }
+
+fn is_kind(message: Message, kind: Kind) -> Bool { message.kind == kind }
+fn client_of(message: Message) -> Text { message.client }
+
+fn main() {
+  // Every request is answered within five seconds.
+  rule = always(holds(Kind.request).implies(eventually(holds(Kind.answer), within(5s))))
+  var monitor = Monitor.new(rule, is_kind, client_of)
+
+  start = Moment.epoch()
+  _ = monitor.observe(start, Message { client: "ann", kind: :request })
+  _ = monitor.observe(start + 1s, Message { client: "bo", kind: :request })
+  _ = monitor.observe(start + 2s, Message { client: "ann", kind: :answer })
+
+  // This prints "bo had no answer by 6s". Ann stays undecided, since she may ask again.
+  for report in monitor.advance(start + 10s) {
+    if report.verdict is :violated(witness) {
+      Console.print("{report.key} had no answer by {witness.decided_at - start}")
+    }
+  }
+}
+```
+
+The example drops the reports from `observe`, but a real program should read them, since any event
+can move the clock past another key's deadline. demo/main.stet does that, and prints its witnesses.
+Build it with `stet build demo/main.stet -o tmp/demo`, and run `tmp/demo`.
+
+## Rules
+
+A rule is a value of `Rule<Condition>`, from the module `rules`. It's true or false at an event, and
+a key's verdict is its value at that key's first event. So most rules begin with `always`.
+
+| Rule | It's true at an event if |
+|-|-|
+| `holds(condition)` | your function says that the event meets the condition |
+| `negate(r)`, `all_of([…])`, `any_of([…])`, `a.implies(b)` | as in Boolean logic |
+| `always(r)` | `r` is true at this event and every later one |
+| `eventually(r)` | `r` is true at this event or a later one |
+| `until(hold, goal)` | `goal` is true at this event or a later one, and `hold` at each event from this one until just before that |
+| `once(r)` | `r` was true at this event or an earlier one |
+| `since(hold, goal)` | `goal` was true at this event or an earlier one, and `hold` at each event after that, including this one |
+
+The last five can take a window as their last argument: `within(5s)`, `between(1s, 5s)` or
+`at_least(1s)`. It says how far from this event to look for `r` or `goal`, and includes both ends.
+Any rule can go inside any other.
+
+## Calls
+
+| Call | What it does |
+|-|-|
+| `observe(at, event)` | Moves the clock to `at`, and gives the event to its key. Returns the new verdicts, for any key. |
+| `advance(to)` | Moves the clock during silence, and returns the new verdicts. A deadline elapses once the clock is past it. |
+| `verdict(key)` | Returns the key's verdict, or none if it isn't live. |
+| `live_keys()` | Lists the keys that have had an event, and haven't been retired or closed since. |
+| `retire(key)` | Forgets a key, and returns its verdict so far. Its next event would start it afresh. |
+| `close(key)` | Says that a key has had its last event, and retires it with a final verdict. An `eventually` or `until` that's still waiting is false, and an unbroken `always` is true. |
+| `finish()` | Ends the stream, and returns a final verdict for each key that was undecided. |
+
+`observe` and `advance` fail with `Backdated` for a time before the clock. A key with a verdict
+ignores further events, and stays live until you retire or close it. So do that as you handle its
+report, unless it may have more events.
+
+A witness (see verdicts.stet) lists events, elapsed deadlines and perhaps the end of the stream, in
+order of time. Its size is bounded by the rule. So where a verdict rests on every event in a stretch,
+as a satisfied `always` does, it cites how the stretch began and ended, and not each event in it.
+
+## Costs
+
+An event's cost, averaged over the stream, depends on the rule and not on how much its windows hold.
+A key's alarm costs the logarithm of the number of keys. One machine took 0.4 µs an event for the
+rule above, and 4 to 11 µs for five nested operators with windows of 100 to 50,000 events.
+
+A live key with an open deadline takes about 2 KB. Beyond that, memory is linear in open obligations
+and in events inside windows. Obligations that wait for the same thing with no deadline are merged,
+so a million unanswered requests take the room of one. Only if one operator has more than 32
+different kinds of them open at once may each be kept.
+
+## What's proved
+
+These are proved for calls that return, with the demo's types or with Ints.
+
+- `observe` and `advance` refuse a time exactly when it's before the clock, and then change nothing.
+- Neither of them changes a verdict of satisfied or violated, or its witness.
+- Giving an event to one key changes no other key's verdict or progress. That it goes to the right
+  key, and that alarms go off on time, is only tested.
+- `retire` and `close` remove their key, leave every other key as it was, and return any verdict that
+  it had reached. `close` never answers undecided.
+
+## What's only tested
+
+- That verdicts are right. After each call, with random rules and streams, they're compared with the
+  slow three-valued evaluation in tests/model.tests, which is itself checked on hand-worked cases.
+- That a witness is genuine and enough for its verdict, and is the same as if its key had been alone.
+- The bounds on memory, by counting the engine's gates and by test/load.stet.
+
+The engine's indexes and internal assumptions are checked at run time, and so are a window's bounds:
+a negative or backwards window panics. engine/circuit.stet is the place to start reading it.

@@ -34,7 +34,7 @@ Backdated is Shown {
   fn text(self) -> Text { "{@at} is before the monitor's clock, which is at {@now}" }
 }
 
-// `meets` says whether an event meets a condition. It's called only where the answer is needed.
+// `meets` says whether an event meets a condition. It may be skipped where that can't matter.
 pub fn Monitor.new(
   rule: Rule<Condition>,
   take meets: fn(Event, Condition) -> Bool,
