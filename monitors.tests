@@ -48,6 +48,8 @@ test "a backdated event or advance is refused, and changes nothing" {
   expect play(edit monitor, 2, "6r") fails Backdated { at: second(6), now: second(7) }
   expect monitor.advance(second(7) - 1us) fails Backdated { .. }
   expect monitor.now == second(7) and monitor.verdict(2) is none
+  expect "{Backdated { at: second(6), now: second(7) }}"
+    == "1970-01-01T00:00:06.000Z is before the monitor's clock, which is at 1970-01-01T00:00:07.000Z"
 
   _ = monitor.advance(second(9))
   expect describe(monitor.verdict(1)) == "violated at 8: 3r, deadline 8 from 3r"

@@ -1,3 +1,5 @@
+import random
+
 fn fact(value: Bool, name: Char) -> Wire<Char> { :fixed(value, Grounds<Char>.citing(name)) }
 
 fn cited(wire: Wire<Char>) -> List<Char> {
@@ -89,4 +91,51 @@ test "merging a long chain doesn't make a quadratic number of copies" {
   for count in [most_links_to_copy, most_links_to_copy + 2, 1000] {
     expect compacted_cycle(count).size() <= 4 * count * most_links_to_copy
   }
+}
+
+// Rules seldom build chains that mix joins and repeat their links, so this builds them directly.
+test "merging changes no wire's value, whatever the inputs turn out to be" (seed: Int) {
+  var rng = random.new(seed), circuit = Circuit<Char>.new()
+  inputs = List.filled_by(4, _ => circuit.input(false))
+  var wires = inputs.map(input => input.wire<Char>())
+  for _ in 0..60 {
+    // A first operand is an input or a recent gate, and chains grow or branch near their heads.
+    first = wires[if rng.chance(0.7) { rng.below(4) } else { wires.size - 1 - rng.below(4) }]
+    rest = wires[if rng.chance(0.1) { rng.below(4) } else { wires.size - 1 - rng.below(3) }]
+    join = Join.all[rng.below(2)]
+    wire = if rng.chance(0.9) {
+      circuit.link(join, first, rest)
+    } else {
+      circuit.pair(join, first, rest)
+    }
+
+    wires.push(wire)
+  }
+
+  var compaction = Compaction<Char>.new(circuit)
+  var moved_inputs = copy inputs
+  var moved_wires = copy wires
+  for edit input in moved_inputs { compaction.move_input(edit input) }
+  for edit wire in moved_wires { compaction.move(edit wire) }
+  merged = compaction.finish()
+  for bits in 0..16 {
+    expect values_given(bits, merged, moved_inputs, moved_wires)
+      == values_given(bits, circuit, inputs, wires)
+  }
+}
+
+// Defines one input at a time, and lists the wires' values after each.
+fn values_given(
+  bits: Int,
+  take circuit: Circuit<Char>,
+  inputs: [Input],
+  wires: [Wire<Char>],
+) -> List<Bool?> {
+  var values = List<Bool?>()
+  for i, input in inputs {
+    circuit.define(input, fixed(((bits >> i) & 1) == 1))
+    for wire in wires { values.push(circuit.value(wire)) }
+  }
+
+  values
 }
