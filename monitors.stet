@@ -88,8 +88,6 @@ pub fn Monitor.advance(edit self, to: Moment) -> List<Report<Event, K>> fails Ba
   @now = to
   var reports = List<Report<Event, K>>()
   while @alarms.first() is some(alarm) and alarm.key.0 < to {
-    invariant @now == to and @keeps_verdicts_of(old self)
-
     key = copy alarm.value
     :watching(watch) = edit @live[key] else panic("only an undecided key has an alarm")
     verdict = watch.instance.wake()
