@@ -94,19 +94,27 @@ test "merging a long chain doesn't make a quadratic number of copies" {
 }
 
 // Rules seldom build chains that mix joins and repeat their links, so this builds them directly.
-test "merging changes no wire's value, whatever the inputs turn out to be" (seed: Int) {
+test "merging changes no wire's value or grounds, whatever the inputs turn out to be" (seed: Int) {
   var rng = random.new(seed), circuit = Circuit<Char>.new()
   inputs = List.filled_by(4, _ => circuit.input(false))
   var wires = inputs.map(input => input.wire<Char>())
-  for _ in 0..60 {
+  for n in 0..60 {
     // A first operand is an input or a recent gate, and chains grow or branch near their heads.
     first = wires[if rng.chance(0.7) { rng.below(4) } else { wires.size - 1 - rng.below(4) }]
     rest = wires[if rng.chance(0.1) { rng.below(4) } else { wires.size - 1 - rng.below(3) }]
     join = Join.all[rng.below(2)]
-    wire = if rng.chance(0.9) {
-      circuit.link(join, first, rest)
+
+    // Like an obligation, it may cite where it began. Then it matters which repeat is kept.
+    operand = if rng.chance(0.5) {
+      circuit.pair(:either, fact(false, Char(u8('0' + n))), first)
     } else {
-      circuit.pair(join, first, rest)
+      first
+    }
+
+    wire = if rng.chance(0.9) {
+      circuit.link(join, operand, rest)
+    } else {
+      circuit.pair(join, operand, rest)
     }
 
     wires.push(wire)
@@ -119,23 +127,27 @@ test "merging changes no wire's value, whatever the inputs turn out to be" (seed
   for edit wire in moved_wires { compaction.move(edit wire) }
   merged = compaction.finish()
   for bits in 0..16 {
-    expect values_given(bits, merged, moved_inputs, moved_wires)
-      == values_given(bits, circuit, inputs, wires)
+    expect outcome_given(bits, merged, moved_inputs, moved_wires)
+      == outcome_given(bits, circuit, inputs, wires)
   }
 }
 
-// Defines one input at a time, and lists the wires' values after each.
-fn values_given(
+// The wires' values after each input is defined, and what each wire cites in the end.
+data Outcome { values: List<Bool?>, grounds: List<List<Char>> }
+
+fn outcome_given(
   bits: Int,
   take circuit: Circuit<Char>,
   inputs: [Input],
   wires: [Wire<Char>],
-) -> List<Bool?> {
+) -> Outcome {
   var values = List<Bool?>()
   for i, input in inputs {
-    circuit.define(input, fixed(((bits >> i) & 1) == 1))
+    circuit.define(input, fact(((bits >> i) & 1) == 1, Char(u8('w' + i))))
     for wire in wires { values.push(circuit.value(wire)) }
   }
 
-  values
+  var compaction = Compaction<Char>.new(circuit), settled = copy wires
+  for edit wire in settled { compaction.move(edit wire) }
+  Outcome { values, grounds: settled.map(cited) }
 }

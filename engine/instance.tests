@@ -1,11 +1,16 @@
-import random
+import random { Rng }
 
 import ../rules {
   Rule, all_of, always, any_of, at_least, between, eventually, holds, negate, once, since, until,
   within,
 }
-import ../tests/model { Entry, History, Truth, truth_of }
-import ../tests/samples { meets, random_gap, random_lasting_rule, random_odds, random_word }
+import ../tests/justification { expect_justified }
+import ../tests/model { Entry, History, truth_of }
+import ../tests/samples {
+  meets, random_answers, random_gap, random_lasting_rule, random_odds, random_repeating_rule,
+  random_word,
+}
+import ../tests/scripted { Note, has_letter }
 import ./plan { plan_for }
 
 fn Instance.advance(edit self, to: Moment) -> Verdict<Event> {
@@ -17,33 +22,60 @@ fn Instance.advance(edit self, to: Moment) -> Verdict<Event> {
   :undecided
 }
 
-// Short streams seldom need a compaction, so this forces them.
-test "an instance agrees with the model, whenever it's compacted" (seed: Int) {
+// Runs an instance until it has a verdict, and checks it against the model after each call. Short
+// streams seldom need a compaction, so this forces them. Returns true if one of those merged.
+fn check_with_compactions(edit rng: Rng, rule: Rule<Char>, words: [Text]) -> Bool {
+  plan = plan_for(rule)
+  var instance = Instance<Note>.new(plan), verdict = Verdict<Note>.undecided, has_merged = false
+  var history = History { entries: [], now: Moment.epoch() }
+  for word in words {
+    history.entries.push(Entry { at: history.now, word })
+    verdict = instance.observe(plan, history.now, Note { key: 0, word }, has_letter)
+    expect truth_of(verdict) == history.truth(rule)
+    if verdict is not :undecided { break }
+
+    if rng.chance(0.3) and instance.compact() { has_merged = true }
+    history.now += random_gap(edit rng)
+    verdict = instance.advance(history.now)
+    expect truth_of(verdict) == history.truth(rule)
+    if verdict is not :undecided { break }
+  }
+
+  if verdict is :undecided {
+    verdict = instance.close(history.now)
+    history.has_ended = true
+  }
+
+  expect truth_of(verdict) == History { ..history, has_ended: true }.truth(rule)
+  expect_justified(verdict, rule, 0, history)
+  has_merged
+}
+
+test "an instance agrees with the model and is justified, whenever it's compacted" (seed: Int) {
   var rng = random.new(seed)
   for _ in 0..20 {
     rule = random_lasting_rule(edit rng)
     odds = random_odds(edit rng)
-    plan = plan_for(rule)
-    var instance = Instance<Text>.new(plan), verdict = Verdict<Text>.undecided
-    var history = History { entries: [], now: Moment.epoch() }
-    for _ in 0..rng.between(1, 30) {
-      word = random_word(edit rng, odds)
-      history.entries.push(Entry { at: history.now, word })
-      verdict = instance.observe(plan, history.now, word, meets)
-      expect truth_of(verdict) == history.truth(rule)
-      if verdict is not :undecided { break }
+    words = List.filled_by(rng.between(1, 30), _ => random_word(edit rng, odds))
+    _ = check_with_compactions(edit rng, rule, words)
+  }
+}
 
-      if rng.chance(0.3) { _ = instance.compact() }
-      history.now += random_gap(edit rng)
-      verdict = instance.advance(history.now)
-      expect truth_of(verdict) == history.truth(rule)
-      if verdict is not :undecided { break }
+test "a witness that has been through a merge is justified" (seed: Int) {
+  var rng = random.new(seed), merged_runs = 0
+  for _ in 0..500 {
+    rule = random_repeating_rule(edit rng)
+    odds = random_odds(edit rng)
+    var words = List.filled_by(rng.between(5, 25), _ => random_word(edit rng, odds))
+    for _ in 0..rng.below(8) {
+      words.push(random_word(edit rng, odds) + random_answers(edit rng))
     }
 
-    if verdict is :undecided { verdict = instance.close(history.now) }
-    history.has_ended = true
-    expect truth_of(verdict) == history.truth(rule)
+    if check_with_compactions(edit rng, rule, words) { merged_runs += 1 }
+    if merged_runs == 5 { break }
   }
+
+  expect merged_runs == 5
 }
 
 fn has(letter: Char) -> Rule<Char> { holds(letter) }

@@ -4,8 +4,8 @@ import random { Rng }
 import ../monitors { Backdated, Report }
 import ../rules { Rule }
 import ../verdicts { Verdict }
-import ./justification { Case, most_evidence }
-import ./model { Entry, History, Truth, truth_of }
+import ./justification { expect_justified }
+import ./model { Entry, History, truth_of }
 import ./samples { random_gap, random_lasting_rule, random_odds, random_word }
 import ./scripted { Note, NoteMonitor, monitor_for }
 
@@ -89,20 +89,8 @@ fn Trial.finish(edit self) {
 }
 
 fn Trial.check_witness(self, key: Int, verdict: Verdict<Note>, history: History) {
-  (:satisfied(witness) | :violated(witness)) = verdict else panic("a report has a verdict")
-  case = Case { history, witness }
-  expect case.is_genuine(key) and case.shows(@rule, 0, verdict is :satisfied(_))
-  expect witness.evidence.size <= most_evidence(@rule) + 1
+  expect_justified(verdict, @rule, key, history)
   expect verdict == @verdict_alone(key, history.has_ended)
-
-  // The verdict is dated at the instant that settled it, however late it was reported.
-  if not history.has_ended {
-    at = witness.decided_at
-    entries = history.entries.filter(entry => entry.at <= at)
-    expect History { entries, now: at + 1us }.truth(@rule) == truth_of(verdict)
-    earlier = entries.filter(entry => entry.at < at)
-    expect earlier.is_empty() or History { entries: earlier, now: at }.truth(@rule) == Truth.unknown
-  }
 }
 
 // What a new monitor answers when it's given only this key's events, and then the clock.

@@ -1,13 +1,29 @@
 // Checks a witness against a key's history, from the operators' meanings alone.
 import ../rules { Rule, Window }
-import ../verdicts { Evidence, Sighting, Witness }
-import ./model { History, Truth, is_in }
+import ../verdicts { Evidence, Sighting, Verdict, Witness }
+import ./model { History, Truth, is_in, truth_of }
 import ./scripted { Note }
 
 // `history` is as it stood when the verdict was reported.
-pub data Case { history: History, witness: Witness<Note> }
+pub fn expect_justified(verdict: Verdict<Note>, rule: Rule<Char>, key: Int, history: History) {
+  (:satisfied(witness) | :violated(witness)) = verdict else panic("only a verdict has a witness")
+  case = Case { history, witness }
+  expect case.is_genuine(key) and case.shows(rule, 0, verdict is :satisfied(_))
+  expect witness.evidence.size <= most_evidence(rule) + 1
 
-pub fn Case.is_genuine(self, key: Int) -> Bool {
+  // The verdict is dated at the instant that settled it, however late it was reported.
+  if not history.has_ended {
+    at = witness.decided_at
+    entries = history.entries.filter(entry => entry.at <= at)
+    expect History { entries, now: at + 1us }.truth(rule) == truth_of(verdict)
+    earlier = entries.filter(entry => entry.at < at)
+    expect earlier.is_empty() or History { entries: earlier, now: at }.truth(rule) == Truth.unknown
+  }
+}
+
+data Case { history: History, witness: Witness<Note> }
+
+fn Case.is_genuine(self, key: Int) -> Bool {
   times = @witness.evidence.map(item => item.at())
   times.is_sorted()
     and times.last() == @witness.decided_at
@@ -24,7 +40,7 @@ fn Case.happened(self, key: Int, seen: Sighting<Note>) -> Bool {
 }
 
 // Whether the rule has this value at an entry, for a reason that the witness cites.
-pub fn Case.shows(self, rule: Rule<Char>, at: Int, value: Bool) -> Bool {
+fn Case.shows(self, rule: Rule<Char>, at: Int, value: Bool) -> Bool {
   if @history.truths(rule)[at] != if value { Truth.yes } else { Truth.no } { return false }
 
   match rule {
@@ -88,7 +104,7 @@ fn Case.cites_end_of(self, start: Int, window: Window) -> Bool {
 }
 
 // The most that a rule needs to cite, apart from whatever settled it.
-pub fn most_evidence(rule: Rule<Char>) -> Int {
+fn most_evidence(rule: Rule<Char>) -> Int {
   match rule {
     :holds(_) => 1
     :negate(inner) => most_evidence(inner)

@@ -8,7 +8,7 @@ pub data Note { key: Int, word: Text }
 
 pub type NoteMonitor = Monitor<Note, Char, Int>
 
-fn has_letter(note: Note, letter: Char) -> Bool { note.word.chars.has(letter) }
+pub fn has_letter(note: Note, letter: Char) -> Bool { note.word.chars.has(letter) }
 fn key_of(note: Note) -> Int { note.key }
 
 pub fn monitor_for(rule: Rule<Char>) -> NoteMonitor { Monitor.new(rule, has_letter, key_of) }

@@ -42,3 +42,27 @@ test "an inner obligation that outlasts its outer window is cited too" {
   rule = eventually(all_of([holds('r'), eventually(holds('a'), within(10s))]), within(5s))
   expect outcome(rule, "0x 3r") == "violated at 13: 0x, deadline 5 from 0x, deadline 13 from 3r"
 }
+
+// Each stretch is long enough to be compacted and merged many times, with no help from the test.
+fn stretch(at: Int, words: [Str]) -> Text { words.map(word => "{at}{word} ").join("").repeat(200) }
+
+test "of many merged requests, the first that went unanswered is cited" {
+  rule = always(all_of([
+    holds('p').implies(eventually(holds('x'))),
+    holds('q').implies(eventually(holds('y'))),
+  ]))
+  requests = "0p 1q {stretch(2, ["q", "p", "pq"])}"
+  expect outcome(rule, "{requests} 3x") == "violated at 99: 1q, end 99"
+  expect outcome(rule, "{requests} 3y") == "violated at 99: 0p, end 99"
+  expect outcome(rule, "{requests} 3xy 4q {stretch(5, ["p", "q"])} 6x")
+    == "violated at 99: 4q, end 99"
+}
+
+test "of many merged goals, an until cites the first and a since cites the last" {
+  hold = holds('h').implies(eventually(holds('x')))
+  goal = all_of([holds('g'), eventually(holds('y'))])
+  script = "0h 1g {stretch(2, ["h", "g"])} 3g 4h 5r 6y 7x"
+  expect outcome(until(hold, goal), script) == "satisfied at 7: 1g, 6y, 7x"
+  expect outcome(eventually(all_of([holds('r'), since(hold, goal)])), script)
+    == "satisfied at 7: 3g, 5r, 6y, 7x"
+}
