@@ -87,8 +87,7 @@ rule above, and 4 to 11 µs for five nested operators with windows of 100 to 50,
 
 A live key with an open deadline takes about 2 KB. Beyond that, memory is linear in open obligations
 and in events inside windows. Obligations that wait for the same thing with no deadline are merged,
-so a million unanswered requests take the room of one. Only if one operator has more than 32
-different kinds of them open at once may each be kept.
+so a million unanswered requests take the room of one, however many kinds of request there are.
 
 ## What's proved
 

@@ -3,6 +3,7 @@
 // An input stands for events that haven't come yet. When something is learned, the input is defined
 // in terms of that, and values spread to the gates that read it. A gate gets its value at most
 // once, so the work is constant for each gate, however many others are waiting.
+import ./classes { Classes, Term, class_of_input }
 import ./grounds { Grounds }
 
 part compaction, merging

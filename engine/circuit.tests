@@ -1,4 +1,4 @@
-import random
+import random { Rng }
 
 fn fact(value: Bool, name: Char) -> Wire<Char> { :fixed(value, Grounds<Char>.citing(name)) }
 
@@ -67,41 +67,52 @@ test "compaction keeps only what's still unknown, and that goes on working" {
   var compaction = Compaction<Char>.new(circuit)
   compaction.move(edit head)
   compaction.move_input(edit tail)
-  circuit = compaction.finish()
+  circuit = compaction.finish().circuit
   expect circuit.size() == 1 and circuit.value(head) is none
 
   circuit.define(tail, fact(false, 'b'))
   expect circuit.value(head) == false and circuit.explain(head) == ['b']
 }
 
-// Compacts a chain that goes three times through the same obligations.
-fn compacted_cycle(obligation_count: Size) -> Circuit<Char> {
+// Builds a chain that goes three times through the same obligations, with the joins in turn.
+// Returns its size after each of two compactions.
+fn sizes_of_cycle(obligation_count: Size, joins: [Join]) -> List<Size> {
   var circuit = Circuit<Char>.new(), tail = circuit.input(true), head = tail.wire<Char>()
   obligations = List.filled_by(obligation_count, _ => circuit.input(false))
-  for obligation in obligations + obligations + obligations {
-    tail = circuit.extend(tail, :both, obligation.wire()) else panic("the answer is unknown")
+  for i, obligation in obligations + obligations + obligations {
+    join = joins[i % joins.size]
+    tail = circuit.extend(tail, join, obligation.wire()) else panic("the answer is unknown")
   }
 
-  var compaction = Compaction<Char>.new(circuit)
-  compaction.move(edit head)
-  compaction.finish()
+  List.filled_by(2, _ => {
+    var compaction = Compaction<Char>.new(circuit)
+    compaction.move(edit head)
+    circuit = compaction.finish().circuit
+    circuit.size()
+  })
 }
 
-test "merging a long chain doesn't make a quadratic number of copies" {
-  for count in [most_links_to_copy, most_links_to_copy + 2, 1000] {
-    expect compacted_cycle(count).size() <= 4 * count * most_links_to_copy
+test "merging leaves one link for each kind of obligation, however many, and copies none" {
+  for count in [2, 32, 34, 1000] {
+    expect sizes_of_cycle(count, [:both]) == [4 * count + 1, 2 * count + 1]
+    expect sizes_of_cycle(count, [:both, :either]) == [4 * count + 1, 2 * count + 1]
   }
 }
+
+type Sample { circuit: Circuit<Char>, inputs: List<Input>, wires: List<Wire<Char>> }
 
 // Rules seldom build chains that mix joins and repeat their links, so this builds them directly.
-test "merging changes no wire's value or grounds, whatever the inputs turn out to be" (seed: Int) {
-  var rng = random.new(seed), circuit = Circuit<Char>.new()
+fn random_sample(edit rng: Rng) -> Sample {
+  var circuit = Circuit<Char>.new()
   inputs = List.filled_by(4, _ => circuit.input(false))
   var wires = inputs.map(input => input.wire<Char>())
+  if rng.chance(0.5) { wires.push(fact(rng.chance(0.5), '!')) }
+  branching = [0.0, 0.2, 1.0][rng.below(3)]
   for n in 0..60 {
     // A first operand is an input or a recent gate, and chains grow or branch near their heads.
     first = wires[if rng.chance(0.7) { rng.below(4) } else { wires.size - 1 - rng.below(4) }]
-    rest = wires[if rng.chance(0.1) { rng.below(4) } else { wires.size - 1 - rng.below(3) }]
+    back = if rng.chance(branching) { rng.below(3) } else { 0 }
+    rest = wires[if rng.chance(0.1) { rng.below(4) } else { wires.size - 1 - back }]
     join = Join.all[rng.below(2)]
 
     // Like an obligation, it may cite where it began. Then it matters which repeat is kept.
@@ -120,34 +131,64 @@ test "merging changes no wire's value or grounds, whatever the inputs turn out t
     wires.push(wire)
   }
 
-  var compaction = Compaction<Char>.new(circuit)
-  var moved_inputs = copy inputs
-  var moved_wires = copy wires
-  for edit input in moved_inputs { compaction.move_input(edit input) }
-  for edit wire in moved_wires { compaction.move(edit wire) }
-  merged = compaction.finish()
+  Sample { circuit, inputs, wires }
+}
+
+// Moves the sample's inputs and wires.
+fn Sample.begin_compaction(edit self) -> Compaction<Char> {
+  var compaction = Compaction<Char>.new(@circuit)
+  for edit input in @inputs { compaction.move_input(edit input) }
+  for edit wire in @wires { compaction.move(edit wire) }
+  compaction
+}
+
+test "merging changes no wire's value or grounds, whatever the inputs turn out to be" (seed: Int) {
+  var rng = random.new(seed), merged_samples = 0
+  for _ in 0..200 {
+    // A link that's held from outside is never merged, so most samples hold only some.
+    var sample = random_sample(edit rng)
+    odds = [0.05, 0.3, 1.0][rng.below(3)]
+    sample.wires.retain(_ => rng.chance(odds))
+
+    var merged = copy sample
+    Compacted { circuit, has_merged } = merged.begin_compaction().finish()
+    merged.circuit = circuit
+    for bits in 0..16 {
+      expect outcome_given(bits, merged) == outcome_given(bits, sample)
+    }
+
+    if has_merged { merged_samples += 1 }
+    if merged_samples == 3 { break }
+  }
+
+  expect merged_samples == 3
+}
+
+test "wires of one class always have the same value" (seed: Int) {
+  var rng = random.new(seed), sample = random_sample(edit rng), moved = copy sample
+  merger = moved.begin_compaction().target
+  classes = moved.wires.map(wire => merger.class_of(wire))
   for bits in 0..16 {
-    expect outcome_given(bits, merged, moved_inputs, moved_wires)
-      == outcome_given(bits, circuit, inputs, wires)
+    for values in outcome_given(bits, sample).values {
+      var by_class = Map<Int, Bool?>()
+      for i, class in classes {
+        if class is some(known) { expect by_class.get_or_insert(known, values[i]) == values[i] }
+      }
+    }
   }
 }
 
 // The wires' values after each input is defined, and what each wire cites in the end.
-data Outcome { values: List<Bool?>, grounds: List<List<Char>> }
+data Outcome { values: List<List<Bool?>>, grounds: List<List<Char>> }
 
-fn outcome_given(
-  bits: Int,
-  take circuit: Circuit<Char>,
-  inputs: [Input],
-  wires: [Wire<Char>],
-) -> Outcome {
-  var values = List<Bool?>()
-  for i, input in inputs {
-    circuit.define(input, fact(((bits >> i) & 1) == 1, Char(u8('w' + i))))
-    for wire in wires { values.push(circuit.value(wire)) }
+fn outcome_given(bits: Int, take sample: Sample) -> Outcome {
+  var values = List<List<Bool?>>()
+  for i, input in sample.inputs {
+    sample.circuit.define(input, fact(((bits >> i) & 1) == 1, Char(u8('w' + i))))
+    values.push(sample.wires.map(wire => sample.circuit.value(wire)))
   }
 
-  var compaction = Compaction<Char>.new(circuit), settled = copy wires
-  for edit wire in settled { compaction.move(edit wire) }
-  Outcome { values, grounds: settled.map(cited) }
+  sample.inputs.clear()
+  _ = sample.begin_compaction()
+  Outcome { values, grounds: sample.wires.map(cited) }
 }

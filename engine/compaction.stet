@@ -20,15 +20,17 @@ pub type Compaction<Fact: Owned> {
 
 pub fn Compaction.new(take source: Circuit<Fact>) -> Compaction<Fact> {
   moved = List<Wire<Fact>?>.filled(source.size(), none)
-  Compaction { source, target: Merger { circuit: Circuit<Fact>.new() }, moved }
+  target = Merger<Fact>.new(source.size())
+  Compaction { source, target, moved }
 }
 
 // The links that were merged away are still in the new circuit, until another compaction.
-pub fn Compaction.has_merged(self) -> Bool { @target.has_merged }
+pub data Compacted<Fact: Owned> { circuit: Circuit<Fact>, has_merged: Bool }
 
-pub fn Compaction.finish(take self) -> Circuit<Fact> {
+pub fn Compaction.finish(take self) -> Compacted<Fact> {
+  has_merged = @target.empty_redundant_links()
   @target.circuit.compacted_size = @target.circuit.size()
-  take @target.circuit
+  Compacted { circuit: take @target.circuit, has_merged }
 }
 
 // A wire that has a value comes out fixed, with its grounds.
@@ -46,6 +48,7 @@ pub fn Compaction.move(edit self, edit wire: Wire<Fact>) {
   }
 
   wire = copy @moved[start] else panic("the path's first gate is moved last")
+  share(edit @target.shapes, wire)
 }
 
 pub fn Compaction.move_input(edit self, edit input: Input) {

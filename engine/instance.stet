@@ -1,6 +1,6 @@
 // One key's progress through a rule. An instance is used only until it gives a verdict.
 import ../verdicts { Evidence, Sighting, Verdict, Witness }
-import ./circuit { Circuit, Compaction, Wire, neutral }
+import ./circuit { Circuit, Compacted, Compaction, Wire, neutral }
 import ./future { Future, earlier }
 import ./grounds { Grounds }
 import ./past { Past }
@@ -186,7 +186,7 @@ fn Instance.compact(edit self) -> Bool {
   if edit @root is some(root) { compaction.move(edit root) }
   for edit future in @futures { future.move(edit compaction) }
   for edit past in @pasts { past.move(edit compaction) }
-  has_merged = compaction.has_merged()
-  @circuit = compaction.finish()
+  Compacted { circuit, has_merged } = compaction.finish()
+  @circuit = circuit
   has_merged
 }

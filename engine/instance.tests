@@ -128,6 +128,50 @@ test "windows over copies of one open obligation don't pile up" {
   expect most_gates(rule, [0.5, 0.5, 1.0, 0.0], 4000) < 1000
 }
 
+// Condition n asks for something that never comes, and an event is the conditions that it meets.
+fn request(n: Int) -> Rule<Int> { holds(n).implies(eventually(holds(-1))) }
+fn offer(n: Int) -> Rule<Int> { all_of([holds(n), eventually(holds(-1))]) }
+fn is_listed(conditions: List<Int>, n: Int) -> Bool { conditions.has(n) }
+
+// Each has its own operator for each kind of request, and so as many kinds of open obligation.
+fn rules_with_kinds(kinds: Size) -> List<Rule<Int>> {
+  requests = all_of(List.filled_by(kinds, request))
+  offers = any_of(List.filled_by(kinds, offer))
+  [always(requests), eventually(offers), until(requests, offers), always(always(requests))]
+}
+
+// Fails if the circuit is much larger anywhere in the stream than it got in the first fifth.
+fn expect_levels_off(rule: Rule<Int>, events: [List<Int>]) {
+  plan = plan_for(rule)
+  var instance = Instance<List<Int>>.new(plan), early_peak = 0
+  for n, event in events {
+    expect instance.observe(plan, Moment.epoch(), event, is_listed) is :undecided
+    if n < events.size / 5 { early_peak = max(early_peak, instance.circuit.size()) }
+    expect instance.circuit.size() <= 2 * early_peak
+  }
+}
+
+test "obligations that come in turn don't pile up, however many kinds there are" {
+  set_time_limit(120s)
+  kinds = each(3, 33, 40, 70)
+  requests = all_of(List.filled_by(kinds, request))
+  nested: List<Rule<Int>> = [
+    always(eventually(always(requests))),
+    always(until(requests, offer(0))),
+    always(any_of([since(requests, offer(0)), eventually(holds(-1))])),
+  ]
+
+  events = List.filled_by(30 * kinds, n => copy [n % kinds][..])
+  for rule in rules_with_kinds(kinds) + nested { expect_levels_off(rule, events) }
+}
+
+test "obligations that come in any order don't pile up" {
+  set_time_limit(120s)
+  var rng = random.new(1)
+  events = List.filled_by(3000, _ => copy [rng.below(40)][..])
+  for rule in rules_with_kinds(40) { expect_levels_off(rule, events) }
+}
+
 test "a burst's gates are freed when it's answered" {
   plan = plan_for(always(has('a').implies(eventually(has('b'), within(5s)))))
   var instance = Instance<Text>.new(plan)

@@ -1,101 +1,143 @@
 // Merges repeated obligations during a compaction, so that a rule such as
 // `always(request implies eventually(answer))` doesn't grow by a link for each request.
 //
-// A link is redundant if one nearer the head of its chain has the same join and an equivalent first
-// operand. Once windows have closed, a rule has only finitely many inequivalent obligations, so its
-// chains stay bounded. Removing such a link never changes when the chain gets its value.
+// A link is redundant if every way to it leads through another link with the same join and an
+// equivalent first operand. Once windows have closed, a rule has only finitely many inequivalent
+// obligations, so its chains stay bounded. Emptying such a link never changes when the chain gets
+// its value.
+//
+// Repeats are noted as a chain is built, from its last link to its head. They're emptied at the
+// end, in the other direction, once it's known which links are read from elsewhere.
 
 part of circuit
 
-// Removing a repeat copies the links before it. With no limit, a chain of thousands of different
-// obligations would take quadratic time and memory. A repeat that's further away is just kept.
-const most_links_to_copy = 32
+// Finding the class of a chain that mixes joins takes a search, and with no limit, those could take
+// quadratic time. A circuit that has too few steps to merge its chains will grow until it has
+// enough.
+const search_steps_per_gate = 8
 
-// Builds a circuit in which no gate has a value yet, and leaves out redundant links.
+// Builds a circuit in which no gate has a value yet, and then empties its redundant links.
 type Merger<Fact: Owned> {
   circuit: Circuit<Fact>,
-  shapes: List<Shape> = [],  // One for each gate.
-  classes: Map<(Join, Int, Int), Int> = Map(),  // By a formula's join and its operands' classes.
-  links: Set<(Int, Join, Int)> = Set(),  // Each link's chain, join and first operand's class.
-  has_merged: Bool = false,
+  classes: Classes,
+  shapes: List<Shape> = [],                          // One for each gate.
+  latest_links: Map<(Int, Join, Int), Int> = Map(),  // By chain, join and first operand's class.
 }
 
-// Gates of one class always have the same value, though they may cite different grounds. A chain is
-// known by its last gate.
-type Shape { class: Int, chain: Int }
+// A chain is a line of links that each continue the one before. A run is a part of it with only one
+// join, and a stretch is a part that's read only through its head.
+type Shape {
+  class: Int,
+  chain: Int,  // The gate that its chain ends in.
+  run: Int,    // The gate that its run ends in.
+  is_continued: Bool = false,
+  repeated_by: Int? = none,
+  stretch: Int? = none,  // The head of its stretch. This stays none if nothing reads the gate.
+}
+
+fn Merger.new(source_size: Size) -> Merger<Fact> {
+  var merger = Merger<Fact> {
+    circuit: Circuit.new(),
+    classes: Classes(search_steps_per_gate * source_size),
+  }
+
+  // Most compactions are small, and would spend much of their time on growing these.
+  room = min(source_size, smallest_to_compact)
+  merger.circuit.gates.reserve(room)
+  merger.circuit.readers.reserve(room)
+  merger.shapes.reserve(source_size)
+  merger
+}
 
 fn Merger.input(edit self, at_end: Bool) -> Wire<Fact> {
   input = @circuit.input(at_end)
-  @shapes.push(Shape { class: input.gate, chain: input.gate })
+  @shapes.push(Shape { class: class_of_input(input.gate), chain: input.gate, run: input.gate })
   input.wire()
 }
 
 fn Merger.build(edit self, take formula: Formula<Fact>) -> Wire<Fact> {
-  if formula is Formula { role: :link, join, first: :gate(first), second: :gate(rest) }
-      and @links.has((@shapes[rest].chain, join, @shapes[first].class)) {
-    return @build_without_repeat(formula, @shapes[first].class, rest)
-  }
-
-  @add(formula)
-}
-
-// Other gates may read the rest of the chain, so the links before the repeat are copied.
-fn Merger.build_without_repeat(
-  edit self,
-  take head: Formula<Fact>,
-  class: Int,
-  rest: Int,
-) -> Wire<Fact> {
-  var kept = List<Formula<Fact>>(), next = Wire<Fact>.gate(rest)
-  loop {
-    // The repeat may have been on another branch that ends in the same gate.
-    link = @link_at(next) else return @add(head)
-    next = link.second
-    if link.join == head.join and @class_of(link.first) == class { break }
-    if kept.size == most_links_to_copy { return @add(head) }
-    kept.push(link)
-  }
-
-  @has_merged = true
-  for link in reverse kept { next = @add(Formula { ..link, second: next }) }
-  merged = @add(Formula { ..head, second: next })
-
-  // With only one kind of join in between, the head has just put the links in another order.
-  if merged is :gate(id) and kept.all(link => link.join == head.join) {
-    @shapes[id].class = @shapes[rest].class
-  }
-
-  merged
-}
-
-fn Merger.add(edit self, take formula: Formula<Fact>) -> Wire<Fact> {
   id = @circuit.size()
   wire = @circuit.build(formula)
   if @circuit.size() == id { return wire }
 
-  // If an operand is fixed, and so neutral, or both have one class, the gate has that class too.
-  class = match (@class_of(formula.first), @class_of(formula.second)) {
-    (some(first), some(second)) if first != second =>
-      copy @classes.get_or_insert((formula.join, first, second), id)
+  var shape = Shape { class: 0, chain: id, run: id }
+  var repeat: Int? = none
+  if formula.role == :link {
+    if formula.second is :gate(rest) and not replace(edit @shapes[rest].is_continued, true) {
+      shape.chain = @shapes[rest].chain
+      if @link_at(rest)?.join == formula.join { shape.run = @shapes[rest].run }
+    }
+
+    repeat = @note_repeat(id, shape.chain, formula)
+  }
+
+  shape.class = match (@class_of(formula.first), @class_of(formula.second)) {
+    (some(first), some(second)) => {
+      term = Term { join: formula.join, first, second }
+      match repeat {
+        none => @classes.of(term)
+        some(link) if link >= shape.run => second
+        some(_) => @classes.of_repeat(term)
+      }
+    }
+    // A fixed operand is neutral, so the gate has the other one's class.
     (first, second) => first else second else panic("two fixed operands need no gate")
   }
 
-  var chain = id
-  if formula.role == :link and @class_of(formula.first) is some(first) {
-    if formula.second is :gate(rest) { chain = @shapes[rest].chain }
-    @links.add((chain, formula.join, first))
+  @shapes.push(shape)
+  wire
+}
+
+// Returns the nearest link in the chain that a new one repeats.
+fn Merger.note_repeat(edit self, id: Int, chain: Int, link: Formula<Fact>) -> Int? {
+  class = @class_of(link.first) else panic("a link with a fixed first operand needs no gate")
+  repeat = try @latest_links.put((chain, link.join, class), id)
+  @shapes[repeat].repeated_by = id
+  repeat
+}
+
+// Records that a wire is read by something other than the link before it.
+fn share<Fact: Owned>(edit shapes: List<Shape>, wire: Wire<Fact>) {
+  if wire is :gate(id) { shapes[id].stretch = id }
+}
+
+// Every wire that's held outside the circuit has to be shared first. Returns true if it emptied
+// any.
+fn Merger.empty_redundant_links(edit self) -> Bool {
+  var has_merged = false
+
+  // A gate's readers were built after it, so they've all been seen by the time that it is.
+  for id in reverse 0..@circuit.size() {
+    stretch = @shapes[id].stretch else continue
+    :formula(formula) = @circuit.gates[id].logic else continue
+    if formula.role == :link and formula.second is :gate(rest) and @shapes[rest].stretch is none {
+      @shapes[rest].stretch = stretch
+    } else {
+      share(edit @shapes, formula.second)
+    }
+
+    if @shapes[id].repeated_by is some(link) and @shapes[link].stretch == stretch {
+      @circuit.empty_link(id)
+      has_merged = true
+    } else {
+      share(edit @shapes, formula.first)
+    }
   }
 
-  @shapes.push(Shape { class, chain })
-  wire
+  has_merged
+}
+
+fn Circuit.empty_link(edit self, id: Int) {
+  :formula(link) = edit @gates[id].logic else panic("a link is a formula")
+  link.first = neutral(link.join)
+  @spread_from(id)
 }
 
 fn Merger.class_of(self, wire: Wire<Fact>) -> Int? {
   if wire is :gate(id) { @shapes[id].class } else { none }
 }
 
-fn Merger.link_at(self, wire: Wire<Fact>) -> Formula<Fact>? {
-  :gate(id) = wire else return none
+fn Merger.link_at(self, id: Int) -> read Formula<Fact>? {
   :formula(formula) = @circuit.gates[id].logic else return none
   if formula.role == :link { formula } else { none }
 }

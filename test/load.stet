@@ -9,6 +9,7 @@ import ../rules {
 }
 
 const long_stream = 1_000_000
+const kind_count = 40
 
 // Keeping even 16 bytes for each event of a long stream would go over this.
 const flat_limit = 12_000_000
@@ -38,6 +39,7 @@ fn main() {
   )
   run("nested windows", nested_windows(100ms), 200_000)
   run_orders()
+  run_many_kinds("40 kinds of request in turn", n => 1 << (n % kind_count))
   if peak_memory() - baseline > flat_limit { fail Failed { why: "memory grew with the stream" } }
 
   // Five times the width may take five times the memory, and twice that if a list has just doubled.
@@ -82,6 +84,24 @@ fn run_orders() {
 
   print_cost("a new key for each event", started, long_stream)
 }
+
+// Each kind of request is a bit of an event, and has an answer of its own, which never comes.
+fn run_many_kinds(name: Str, event_at: fn(Int) -> Int) {
+  started = Clock.monotonic()
+  event_count = 200_000
+  parts = List.filled_by(kind_count, bit => holds(1 << bit).implies(eventually(holds(0))))
+  var monitor = Monitor.new(always(all_of(parts)), has_bit, only_key)
+  for n in 0..event_count {
+    if not monitor.observe(Moment.epoch() + n * 1ms, event_at(n)).is_empty() {
+      fail Failed { why: "{name} was decided early" }
+    }
+  }
+
+  print_cost(name, started, event_count)
+}
+
+fn has_bit(event: Int, bit: Int) -> Bool { (event & bit) != 0 }
+fn only_key(_event: Int) -> Int { 0 }
 
 fn print_cost(name: Str, started: MonotonicTime, event_count: Int) {
   nanoseconds = (Clock.monotonic() - started).micros() * 1000 / event_count
