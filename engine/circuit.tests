@@ -116,10 +116,14 @@ fn random_sample(edit rng: Rng) -> Sample {
     join = Join.all[rng.below(2)]
 
     // Like an obligation, it may cite where it began. Then it matters which repeat is kept.
-    operand = if rng.chance(0.5) {
-      circuit.pair(:either, fact(false, Char(u8('0' + n))), first)
-    } else {
-      first
+    var operand = first
+    if rng.chance(0.5) {
+      operand = circuit.pair(:either, fact(false, Char(u8('0' + n))), operand)
+    }
+
+    // One event may also open several.
+    while rng.chance(0.25) {
+      operand = circuit.pair(Join.all[rng.below(2)], operand, wires[rng.below(4)])
     }
 
     wire = if rng.chance(0.9) {

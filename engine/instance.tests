@@ -172,6 +172,14 @@ test "obligations that come in any order don't pile up" {
   for rule in rules_with_kinds(40) { expect_levels_off(rule, events) }
 }
 
+test "obligations that come in ever new combinations don't pile up" {
+  set_time_limit(120s)
+  var rng = random.new(1)
+  kinds = List.filled_by(20, n => n)
+  events = List.filled_by(2000, _ => kinds.filter(_ => rng.chance(0.5)))
+  for rule in rules_with_kinds(kinds.size) { expect_levels_off(rule, events) }
+}
+
 test "a burst's gates are freed when it's answered" {
   plan = plan_for(always(has('a').implies(eventually(has('b'), within(5s)))))
   var instance = Instance<Text>.new(plan)

@@ -1,10 +1,10 @@
 // Merges repeated obligations during a compaction, so that a rule such as
 // `always(request implies eventually(answer))` doesn't grow by a link for each request.
 //
-// A link is redundant if every way to it leads through another link with the same join and an
-// equivalent first operand. Once windows have closed, a rule has only finitely many inequivalent
-// obligations, so its chains stay bounded. Emptying such a link never changes when the chain gets
-// its value.
+// A link's obligations are the parts of its first operand, since one event may open several. A link
+// is redundant if every way to it leads through links with the same join that have equivalent ones.
+// Once windows have closed, a rule has only finitely many inequivalent obligations, so its chains
+// stay bounded. Emptying such a link never changes when the chain gets its value.
 //
 // Repeats are noted as a chain is built, from its last link to its head. They're emptied at the
 // end, in the other direction, once it's known which links are read from elsewhere.
@@ -20,8 +20,9 @@ const search_steps_per_gate = 8
 type Merger<Fact: Owned> {
   circuit: Circuit<Fact>,
   classes: Classes,
-  shapes: List<Shape> = [],                          // One for each gate.
-  latest_links: Map<(Int, Join, Int), Int> = Map(),  // By chain, join and first operand's class.
+  shapes: List<Shape> = [],  // One for each gate.
+  latest_links: Map<(Int, Join, Int), Int> = Map(),  // By chain, join and obligation's class.
+  obligations: List<Int> = [],  // Those of the newest link. It's here only to reuse its memory.
 }
 
 // A chain is a line of links that each continue the one before. A run is a part of it with only one
@@ -31,8 +32,9 @@ type Shape {
   chain: Int,  // The gate that its chain ends in.
   run: Int,    // The gate that its run ends in.
   is_continued: Bool = false,
-  repeated_by: Int? = none,
-  stretch: Int? = none,  // The head of its stretch. This stays none if nothing reads the gate.
+  unrepeated_count: Int = 0,  // How many of its obligations no link nearer the head has.
+  repeated_by: Int? = none,   // The last link to lower that count.
+  stretch: Int? = none,       // The head of its stretch. This stays none if nothing reads the gate.
 }
 
 fn Merger.new(source_size: Size) -> Merger<Fact> {
@@ -60,40 +62,69 @@ fn Merger.build(edit self, take formula: Formula<Fact>) -> Wire<Fact> {
   wire = @circuit.build(formula)
   if @circuit.size() == id { return wire }
 
-  var shape = Shape { class: 0, chain: id, run: id }
-  var repeat: Int? = none
-  if formula.role == :link {
-    if formula.second is :gate(rest) and not replace(edit @shapes[rest].is_continued, true) {
-      shape.chain = @shapes[rest].chain
-      if @link_at(rest)?.join == formula.join { shape.run = @shapes[rest].run }
-    }
-
-    repeat = @note_repeat(id, shape.chain, formula)
-  }
-
-  shape.class = match (@class_of(formula.first), @class_of(formula.second)) {
-    (some(first), some(second)) => {
-      term = Term { join: formula.join, first, second }
-      match repeat {
-        none => @classes.of(term)
-        some(link) if link >= shape.run => second
-        some(_) => @classes.of_repeat(term)
-      }
+  @shapes.push(Shape { class: 0, chain: id, run: id })
+  repeats = if formula.role == :link { @add_to_chain(id, formula) } else { Repeats.nothing }
+  @shapes[id].class = match (@class_of(formula.first), @class_of(formula.second)) {
+    (some(first), some(second)) => match repeats {
+      :nothing => @classes.of(Term { join: formula.join, first, second })
+      :its_chain => @classes.of_repeat(Term { join: formula.join, first, second })
+      :its_run => second
     }
     // A fixed operand is neutral, so the gate has the other one's class.
     (first, second) => first else second else panic("two fixed operands need no gate")
   }
 
-  @shapes.push(shape)
   wire
 }
 
-// Returns the nearest link in the chain that a new one repeats.
-fn Merger.note_repeat(edit self, id: Int, chain: Int, link: Formula<Fact>) -> Int? {
-  class = @class_of(link.first) else panic("a link with a fixed first operand needs no gate")
-  repeat = try @latest_links.put((chain, link.join, class), id)
-  @shapes[repeat].repeated_by = id
-  repeat
+// The shortest part of a new link's chain that has all of its obligations already.
+type Repeats = its_run | its_chain | nothing
+
+fn Merger.add_to_chain(edit self, id: Int, link: Formula<Fact>) -> Repeats {
+  if link.second is :gate(rest) and not replace(edit @shapes[rest].is_continued, true) {
+    @shapes[id].chain = @shapes[rest].chain
+    if @link_at(rest)?.join == link.join { @shapes[id].run = @shapes[rest].run }
+  }
+
+  var has_new = false, furthest = id
+  @obligations.clear()
+  @circuit.list_obligations(link.join, link.first, edit @obligations)
+  for gate in @obligations {
+    match @latest_links.put((@shapes[id].chain, link.join, @shapes[gate].class), id) {
+      none => has_new = true
+      some(repeat) if repeat == id => continue
+      some(repeat) => {
+        @shapes[repeat].unrepeated_count -= 1
+        @shapes[repeat].repeated_by = id
+        furthest = min(furthest, repeat)
+      }
+    }
+
+    @shapes[id].unrepeated_count += 1
+  }
+
+  if has_new { :nothing } else if furthest >= @shapes[id].run { :its_run } else { :its_chain }
+}
+
+// Splits a wire into gates whose join has its value. It looks only inside pairs, so the rule limits
+// how many there are.
+fn Circuit.list_obligations(self, join: Join, wire: Wire<Fact>, edit gates: List<Int>) {
+  if wire is :gate(id) { gates.push(id) }
+  var at = 0
+  while gates.get(at) is some(id) {
+    if @gates[id].logic is :formula(pair) and pair.role == :pair {
+      match (pair.first, pair.second) {
+        (:gate(first), :gate(second)) if pair.join == join => {
+          gates[at] = first
+          gates.push(second)
+        }
+        (:gate(only), :fixed(_, _)) | (:fixed(_, _), :gate(only)) => gates[at] = only
+        else => at += 1
+      }
+    } else {
+      at += 1
+    }
+  }
 }
 
 // Records that a wire is read by something other than the link before it.
@@ -116,7 +147,9 @@ fn Merger.empty_redundant_links(edit self) -> Bool {
       share(edit @shapes, formula.second)
     }
 
-    if @shapes[id].repeated_by is some(link) and @shapes[link].stretch == stretch {
+    if @shapes[id].unrepeated_count == 0
+        and @shapes[id].repeated_by is some(link)
+        and @shapes[link].stretch == stretch {
       @circuit.empty_link(id)
       has_merged = true
     } else {

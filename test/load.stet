@@ -40,6 +40,7 @@ fn main() {
   run("nested windows", nested_windows(100ms), 200_000)
   run_orders()
   run_many_kinds("40 kinds of request in turn", n => 1 << (n % kind_count))
+  run_many_kinds("40 kinds of request in any mix", n => random.new(n).below(1 << kind_count))
   if peak_memory() - baseline > flat_limit { fail Failed { why: "memory grew with the stream" } }
 
   // Five times the width may take five times the memory, and twice that if a list has just doubled.
