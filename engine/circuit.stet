@@ -46,7 +46,7 @@ pub type Circuit<Fact: Owned> {
   gates: List<Gate<Fact>> = [],
   readers: List<Reader> = [],
   settled_count: Int = 0,
-  compacted_size: Size = 0,  // How many gates the last compaction kept.
+  pub readonly compacted_size: Size = 0,  // How many gates the last compaction found to be needed.
 }
 
 pub fn Circuit.new() -> Circuit<Fact> { Circuit {} }

@@ -67,7 +67,7 @@ test "compaction keeps only what's still unknown, and that goes on working" {
   var compaction = Compaction<Char>.new(circuit)
   compaction.move(edit head)
   compaction.move_input(edit tail)
-  circuit = compaction.finish().circuit
+  circuit = compaction.finish()
   expect circuit.size() == 1 and circuit.value(head) is none
 
   circuit.define(tail, fact(false, 'b'))
@@ -87,7 +87,7 @@ fn sizes_of_cycle(obligation_count: Size, joins: [Join]) -> List<Size> {
   List.filled_by(2, _ => {
     var compaction = Compaction<Char>.new(circuit)
     compaction.move(edit head)
-    circuit = compaction.finish().circuit
+    circuit = compaction.finish()
     circuit.size()
   })
 }
@@ -155,13 +155,12 @@ test "merging changes no wire's value or grounds, whatever the inputs turn out t
     sample.wires.retain(_ => rng.chance(odds))
 
     var merged = copy sample
-    Compacted { circuit, has_merged } = merged.begin_compaction().finish()
-    merged.circuit = circuit
+    merged.circuit = merged.begin_compaction().finish()
     for bits in 0..16 {
       expect outcome_given(bits, merged) == outcome_given(bits, sample)
     }
 
-    if has_merged { merged_samples += 1 }
+    if merged.circuit.compacted_size < merged.circuit.size() { merged_samples += 1 }
     if merged_samples == 3 { break }
   }
 

@@ -16,33 +16,41 @@ pub type Compaction<Fact: Owned> {
   source: Circuit<Fact>,
   target: Merger<Fact>,
   moved: List<Wire<Fact>?>,  // What each of the source's gates has become.
+  path: List<Int>,  // The stack that `move` works with. It's here only to reuse its memory.
 }
 
 pub fn Compaction.new(take source: Circuit<Fact>) -> Compaction<Fact> {
   moved = List<Wire<Fact>?>.filled(source.size(), none)
   target = Merger<Fact>.new(source.size())
-  Compaction { source, target, moved }
+  Compaction { source, target, moved, path: [] }
 }
 
-// The links that were merged away are still in the new circuit, until another compaction.
-pub data Compacted<Fact: Owned> { circuit: Circuit<Fact>, has_merged: Bool }
+// The links that were merged away are still in the new circuit, until another compaction. They
+// aren't counted as needed, or they would put that off for longer each time.
+pub fn Compaction.finish(take self) -> Circuit<Fact> {
+  needed = @target.empty_redundant_links()
+  var circuit = take @target.circuit
+  circuit.compacted_size = needed
 
-pub fn Compaction.finish(take self) -> Compacted<Fact> {
-  has_merged = @target.empty_redundant_links()
-  @target.circuit.compacted_size = @target.circuit.size()
-  Compacted { circuit: take @target.circuit, has_merged }
+  // It was given room for the whole source, which may have been a burst that's now over.
+  if @source.size() > 4 * max(circuit.size(), smallest_to_compact) {
+    circuit.gates.shrink_to_fit()
+    circuit.readers.shrink_to_fit()
+  }
+
+  circuit
 }
 
 // A wire that has a value comes out fixed, with its grounds.
 pub fn Compaction.move(edit self, edit wire: Wire<Fact>) {
   :gate(start) = wire else return
-  var path: List<Int> = [start]
-  while path.last() is some(id) {
+  @path.push(start)
+  while @path.last() is some(id) {
     match @try_move(id) {
-      :needs(operand) => path.push(operand)
+      :needs(operand) => @path.push(operand)
       :done(result) => {
         @moved[id] = result
-        _ = path.pop()
+        _ = @path.pop()
       }
     }
   }

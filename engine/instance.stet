@@ -1,6 +1,6 @@
 // One key's progress through a rule. An instance is used only until it gives a verdict.
 import ../verdicts { Evidence, Sighting, Verdict, Witness }
-import ./circuit { Circuit, Compacted, Compaction, Wire, neutral }
+import ./circuit { Circuit, Compaction, Wire, neutral }
 import ./future { Future, earlier }
 import ./grounds { Grounds }
 import ./past { Past }
@@ -173,20 +173,13 @@ fn order_of<Event: Owned>(item: Evidence<Event>) -> (Moment, Int, Int) {
 }
 
 fn Instance.tidy(edit self) {
-  if not @circuit.is_worth_compacting() { return }
-
-  // Without the second pass, merged links would count as live, and put off the next compaction for
-  // longer each time.
-  if @compact() { _ = @compact() }
+  if @circuit.is_worth_compacting() { @compact() }
 }
 
-// Returns true if it merged any obligations.
-fn Instance.compact(edit self) -> Bool {
+fn Instance.compact(edit self) {
   var compaction = Compaction.new(replace(edit @circuit, Circuit.new()))
   if edit @root is some(root) { compaction.move(edit root) }
   for edit future in @futures { future.move(edit compaction) }
   for edit past in @pasts { past.move(edit compaction) }
-  Compacted { circuit, has_merged } = compaction.finish()
-  @circuit = circuit
-  has_merged
+  @circuit = compaction.finish()
 }

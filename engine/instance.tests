@@ -34,7 +34,11 @@ fn check_with_compactions(edit rng: Rng, rule: Rule<Char>, words: [Text]) -> Boo
     expect truth_of(verdict) == history.truth(rule)
     if verdict is not :undecided { break }
 
-    if rng.chance(0.3) and instance.compact() { has_merged = true }
+    if rng.chance(0.3) {
+      instance.compact()
+      if instance.circuit.compacted_size < instance.circuit.size() { has_merged = true }
+    }
+
     history.now += random_gap(edit rng)
     verdict = instance.advance(history.now)
     expect truth_of(verdict) == history.truth(rule)

@@ -43,10 +43,9 @@ fn Merger.new(source_size: Size) -> Merger<Fact> {
     classes: Classes(search_steps_per_gate * source_size),
   }
 
-  // Most compactions are small, and would spend much of their time on growing these.
-  room = min(source_size, smallest_to_compact)
-  merger.circuit.gates.reserve(room)
-  merger.circuit.readers.reserve(room)
+  // A compaction would otherwise spend much of its time on growing these.
+  merger.circuit.gates.reserve(source_size)
+  merger.circuit.readers.reserve(source_size)
   merger.shapes.reserve(source_size)
   merger
 }
@@ -132,14 +131,15 @@ fn share<Fact: Owned>(edit shapes: List<Shape>, wire: Wire<Fact>) {
   if wire is :gate(id) { shapes[id].stretch = id }
 }
 
-// Every wire that's held outside the circuit has to be shared first. Returns true if it emptied
-// any.
-fn Merger.empty_redundant_links(edit self) -> Bool {
-  var has_merged = false
+// Every wire that's held outside the circuit has to be shared first. Returns how many gates are
+// still needed.
+fn Merger.empty_redundant_links(edit self) -> Size {
+  var needed: Size = 0
 
   // A gate's readers were built after it, so they've all been seen by the time that it is.
   for id in reverse 0..@circuit.size() {
     stretch = @shapes[id].stretch else continue
+    needed += 1
     :formula(formula) = @circuit.gates[id].logic else continue
     if formula.role == :link and formula.second is :gate(rest) and @shapes[rest].stretch is none {
       @shapes[rest].stretch = stretch
@@ -151,13 +151,13 @@ fn Merger.empty_redundant_links(edit self) -> Bool {
         and @shapes[id].repeated_by is some(link)
         and @shapes[link].stretch == stretch {
       @circuit.empty_link(id)
-      has_merged = true
+      needed -= 1
     } else {
       share(edit @shapes, formula.first)
     }
   }
 
-  has_merged
+  needed
 }
 
 fn Circuit.empty_link(edit self, id: Int) {
