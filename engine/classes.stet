@@ -27,8 +27,15 @@ pub fn Classes.of(edit self, term: Term) -> Int {
 pub fn Classes.of_repeat(edit self, head: Term) -> Int {
   if @found_repeats.get(head) is some(class) { return class }
 
-  var kept = List<Term>(), rest = head.second
+  var kept: List<Term> = [head], rest = head.second
   loop {
+    // If the repeat is the chain's end, it's neutral, and so decides any links of the other join.
+    if rest == head.first {
+      while kept.last()?.join != head.join { _ = kept.pop() }
+      rest = (kept.pop() else panic("the head is still kept")).first
+      break
+    }
+
     if rest < 0 or @steps_left == 0 { return @of(head) }
     @steps_left -= 1
     link = @terms.key_at(rest)
@@ -38,7 +45,6 @@ pub fn Classes.of_repeat(edit self, head: Term) -> Int {
   }
 
   for link in reverse kept { rest = @of(Term { ..link, second: rest }) }
-  class = @of(Term { ..head, second: rest })
-  @found_repeats[head] = class
-  class
+  @found_repeats[head] = rest
+  rest
 }

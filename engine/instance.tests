@@ -132,6 +132,15 @@ test "windows over copies of one open obligation don't pile up" {
   expect most_gates(rule, [0.5, 0.5, 1.0, 0.0], 4000) < 1000
 }
 
+// This random rule levels off at 450 gates. It took ten times that while a repeat at the very end
+// of a chain, as a closed window leaves, went unnoticed.
+test "closed windows over the same open obligations don't pile up" {
+  hold =
+    until(all_of([has('c'), always(negate(has('x')))]), all_of([has('a'), awaits('z')]), within(6s))
+  rule = always(negate(since(hold, negate(has('c').implies(awaits('x'))), within(6s))))
+  expect most_gates(rule, [0.7, 0.03, 0.7, 0.15], 3000) < 1000
+}
+
 // Condition n asks for something that never comes, and an event is the conditions that it meets.
 fn request(n: Int) -> Rule<Int> { holds(n).implies(eventually(holds(-1))) }
 fn offer(n: Int) -> Rule<Int> { all_of([holds(n), eventually(holds(-1))]) }
