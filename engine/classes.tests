@@ -42,3 +42,14 @@ test "a search that has no steps left doesn't look for the repeat" {
   head = link(:both, x, classes.of(link(:either, y, x)))
   expect classes.of_repeat(head) == classes.of(head)
 }
+
+test "searches of a long chain make no more terms than they have steps" {
+  steps = 5000
+  var classes = Classes(steps), chain = class_of_input(1000)
+  for n in 0..3000 {
+    head = link(Join.all[n % 2], class_of_input(n % 1000), chain)
+    chain = if n < 1000 { classes.of(head) } else { classes.of_repeat(head) }
+  }
+
+  expect classes.terms.size <= 3000 + steps
+}

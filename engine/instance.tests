@@ -8,7 +8,7 @@ import ../tests/justification { expect_justified }
 import ../tests/model { Entry, History, truth_of }
 import ../tests/samples {
   meets, random_answers, random_gap, random_lasting_rule, random_odds, random_repeating_rule,
-  random_word,
+  random_obligation, random_rule, random_word,
 }
 import ../tests/scripted { Note, has_letter }
 import ./plan { plan_for }
@@ -121,6 +121,16 @@ test "obligations that stay open don't pile up" {
   ]
 
   for rule in rules { expect most_gates(rule, [0.5, 0.5, 0.5, 0.5], 5000) < 600 }
+}
+
+// Of 6,000 rules of each sort, none needed 800 gates. Deeper rules over obligations can need far
+// more, as README.md says.
+test "random rules don't pile up, nor does any one operator over obligations" {
+  set_time_limit(120s)
+  var rng = random.new(each(0..100))
+  for rule in [random_lasting_rule(edit rng), random_rule(edit rng, 1, random_obligation)] {
+    expect most_gates(rule, random_odds(edit rng), 2500) < 1000
+  }
 }
 
 // This random rule levels off at 700 gates. It kept growing while `x and x` had a class of its own.

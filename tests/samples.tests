@@ -13,14 +13,14 @@ pub fn random_window(edit rng: Rng) -> Window {
 fn random_condition(edit rng: Rng) -> Rule<Char> { :holds(['a', 'b', 'c'][rng.below(3)]) }
 
 // Only `random_answers` gives the letters that this waits for, so until then it repeats itself.
-fn random_obligation(edit rng: Rng) -> Rule<Char> {
+pub fn random_obligation(edit rng: Rng) -> Rule<Char> {
   condition = random_condition(edit rng)
   answer = holds(['x', 'y', 'z'][rng.below(3)])
   waiting = if rng.chance(0.5) { eventually(answer) } else { always(negate(answer)) }
   if rng.chance(0.5) { condition.implies(waiting) } else { all_of([condition, waiting]) }
 }
 
-fn random_rule(edit rng: Rng, depth: Int, leaf: fn(edit Rng) -> Rule<Char>) -> Rule<Char> {
+pub fn random_rule(edit rng: Rng, depth: Int, leaf: fn(edit Rng) -> Rule<Char>) -> Rule<Char> {
   if depth == 0 or rng.chance(0.1) { return leaf(edit rng) }
 
   first = random_rule(edit rng, depth - 1, leaf)
