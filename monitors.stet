@@ -69,10 +69,11 @@ pub fn Monitor.observe(edit self, at: Moment, take event: Event) -> List<Report<
   claim fails == (old @now is some(now) and at < now)
   claim if succeeds { @now == at } else { identical(self, old self) }
   claim @keeps_verdicts_of(old self)
+  claim if succeeds { @has_news(result, old self) }
 
   var reports = @advance(at)
   key = @key_of(event)
-  @deliver(key, at, event, edit reports)
+  if @deliver(key, at, event) is some(report) { reports.push(report) }
   reports
 }
 
@@ -82,16 +83,19 @@ pub fn Monitor.advance(edit self, to: Moment) -> List<Report<Event, K>> fails Ba
   claim fails == (old @now is some(now) and to < now)
   claim if succeeds { @now == to } else { identical(self, old self) }
   claim @keeps_verdicts_of(old self)
+  claim if succeeds { @has_news(result, old self) }
 
   if @now is some(now) and to < now { fail Backdated { at: to, now } }
 
   @now = to
   var reports = List<Report<Event, K>>()
   while @alarms.first() is some(alarm) and alarm.key.0 < to {
+    invariant @has_news(reports, old self)
+
     key = copy alarm.value
     :watching(watch) = edit @live[key] else panic("only an undecided key has an alarm")
     verdict = watch.instance.wake()
-    @record(key, verdict, edit reports)
+    if @record(key, verdict) is some(report) { reports.push(report) }
   }
 
   reports
@@ -153,20 +157,14 @@ fn Monitor.remove(edit self, key: K) -> State<Event>? {
   state
 }
 
-fn Monitor.deliver(
-  edit self,
-  key: K,
-  at: Moment,
-  take event: Event,
-  edit reports: List<Report<Event, K>>,
-) {
+fn Monitor.deliver(edit self, key: K, at: Moment, take event: Event) -> Report<Event, K>? {
   claim @differs_only_at(key, old self) and @keeps_verdicts_of(old self)
+  claim @has_news_of(key, result, old self)
 
   if not @live.has(key) { @start(key) }
-  if edit @live[key] is :watching(watch) {
-    verdict = watch.instance.observe(@plan, at, event, @meets)
-    @record(key, verdict, edit reports)
-  }
+  :watching(watch) = edit @live[key] else return none
+  verdict = watch.instance.observe(@plan, at, event, @meets)
+  @record(key, verdict)
 }
 
 fn Monitor.start(edit self, key: K) {
@@ -177,13 +175,9 @@ fn Monitor.start(edit self, key: K) {
 
 // Takes the answer that a key's instance has just given. It either sets the key's next alarm, or
 // replaces the instance with its verdict.
-fn Monitor.record(
-  edit self,
-  key: K,
-  take verdict: Verdict<Event>,
-  edit reports: List<Report<Event, K>>,
-) {
-  claim @differs_only_at(key, old self)
+fn Monitor.record(edit self, key: K, take verdict: Verdict<Event>) -> Report<Event, K>? {
+  claim @differs_only_at(key, old self) and @has_news_of(key, result, old self)
+  claim identical(@verdict(key), some(verdict))
 
   :watching(watch) = edit @live[key] else panic("only an undecided key has an instance")
   alarm = if verdict is :undecided { watch.instance.next_alarm() } else { none }
@@ -193,10 +187,9 @@ fn Monitor.record(
     watch.alarm = alarm
   }
 
-  if verdict is not :undecided {
-    @live[key] = :decided(verdict)
-    reports.push(Report { key, verdict })
-  }
+  if verdict is :undecided { return none }
+  @live[key] = :decided(verdict)
+  Report { key, verdict }
 }
 
 // Every key that was satisfied or violated still is, with the same witness.
@@ -206,6 +199,37 @@ pub spec fn Monitor.keeps_verdicts_of(self, earlier: Monitor<Event, Condition, K
       identical(@verdict(key), earlier.verdict(key))
     }
   }
+}
+
+// Each report is the verdict that its key now has. There's exactly one for each key that has
+// reached a verdict since `earlier`, and none for any other.
+pub spec fn Monitor.has_news(
+  self,
+  reports: [Report<Event, K>],
+  earlier: Monitor<Event, Condition, K>,
+) -> Bool {
+  (every report in reports { identical(@verdict(report.key), some(report.verdict)) })
+    and every key: K {
+      is_new = @is_decided(key) and not earlier.is_decided(key)
+      reports.count(report => report.key == key) == if is_new { 1 } else { 0 }
+    }
+}
+
+spec fn Monitor.has_news_of(
+  self,
+  key: K,
+  news: Report<Event, K>?,
+  earlier: Monitor<Event, Condition, K>,
+) -> Bool {
+  is_new = @is_decided(key) and not earlier.is_decided(key)
+  match news {
+    some(report) => is_new and report.key == key and identical(@verdict(key), some(report.verdict))
+    none => not is_new
+  }
+}
+
+spec fn Monitor.is_decided(self, key: K) -> Bool {
+  @verdict(key) is some(:satisfied(_) | :violated(_))
 }
 
 // No other key's verdict or progress is different.
