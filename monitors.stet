@@ -19,6 +19,37 @@ pub type Monitor<Event: Owned, Condition: Owned + Copy, K: Key + Owned + Copy> {
   alarms: SortedMap<(Moment, Int), K>,  // At most one for each key, by time and serial number.
   next_serial: Int,
 }
+  claim @now is not none or @live.is_empty()
+
+  // No two keys have the same serial number.
+  claim every _, state in @live {
+    if state is :watching(watch) { watch.serial < @next_serial }
+  }
+  claim every key: K {
+    every other: K {
+      if @live.get(key) is some(:watching(watch)) and @live.get(other) is some(:watching(another)) {
+        key == other or watch.serial != another.serial
+      }
+    }
+  }
+
+  // `alarms` has the alarm that each undecided key's instance is waiting for, and nothing else.
+  claim @alarms.is_valid()
+  claim every _, state in @live {
+    if state is :watching(watch) { watch.alarm == watch.instance.next_alarm() }
+  }
+
+  claim every key, state in @live {
+    if state is :watching(watch) and watch.alarm is some(at) {
+      @alarms.get((at, watch.serial)) == key
+    }
+  }
+
+  claim every entry in @alarms.entries() {
+    @live.get(entry.value) is some(:watching(watch))
+      and watch.alarm == entry.key.0
+      and watch.serial == entry.key.1
+  }
 
 type State<Event: Owned> = watching(Watch<Event>) | decided(Decided<Event>)
 
@@ -85,6 +116,11 @@ pub fn Monitor.advance(edit self, to: Moment) -> List<Report<Event, K>> fails Ba
   claim @keeps_verdicts_of(old self)
   claim if succeeds { @has_news(result, old self) }
 
+  // Every alarm that was due has gone off.
+  claim if succeeds {
+    every key: K { not @is_due(key, to) }
+  }
+
   if @now is some(now) and to < now { fail Backdated { at: to, now } }
 
   @now = to
@@ -93,9 +129,7 @@ pub fn Monitor.advance(edit self, to: Moment) -> List<Report<Event, K>> fails Ba
     invariant @has_news(reports, old self)
 
     key = copy alarm.value
-    :watching(watch) = edit @live[key] else panic("only an undecided key has an alarm")
-    verdict = watch.instance.wake()
-    if @record(key, verdict) is some(report) { reports.push(report) }
+    if @step(key, :alarm) is some(report) { reports.push(report) }
   }
 
   reports
@@ -158,28 +192,38 @@ fn Monitor.remove(edit self, key: K) -> State<Event>? {
 }
 
 fn Monitor.deliver(edit self, key: K, at: Moment, take event: Event) -> Report<Event, K>? {
+  proved require @now == at
   claim @differs_only_at(key, old self) and @keeps_verdicts_of(old self)
   claim @has_news_of(key, result, old self)
 
   if not @live.has(key) { @start(key) }
-  :watching(watch) = edit @live[key] else return none
-  verdict = watch.instance.observe(@plan, at, event, @meets)
-  @record(key, verdict)
+  if @live[key] is :decided(_) { return none }
+  @step(key, :event(at, event))
 }
 
 fn Monitor.start(edit self, key: K) {
+  proved require @now is not none and not @live.has(key)
+
   instance = Instance<Event>.new(@plan)
   @live[key] = :watching(Watch { instance, serial: @next_serial, alarm: none })
   @next_serial += 1
 }
 
-// Takes the answer that a key's instance has just given. It either sets the key's next alarm, or
-// replaces the instance with its verdict.
-fn Monitor.record(edit self, key: K, take verdict: Verdict<Event>) -> Report<Event, K>? {
+type Step<Event: Owned> = alarm | event(Moment, Event)
+
+// Moves an undecided key's instance on. Then it either sets the key's next alarm, or replaces the
+// instance with its verdict.
+fn Monitor.step(edit self, key: K, take step: Step<Event>) -> Report<Event, K>? {
+  proved require @verdict(key) is some(:undecided)
   claim @differs_only_at(key, old self) and @has_news_of(key, result, old self)
-  claim identical(@verdict(key), some(verdict))
+  claim @live.has(key)
 
   :watching(watch) = edit @live[key] else panic("only an undecided key has an instance")
+  verdict = match take step {
+    :alarm => watch.instance.wake()
+    :event(at, event) => watch.instance.observe(@plan, at, event, @meets)
+  }
+
   alarm = if verdict is :undecided { watch.instance.next_alarm() } else { none }
   if alarm != watch.alarm {
     if watch.alarm is some(at) { _ = @alarms.remove((at, watch.serial)) }
@@ -226,6 +270,10 @@ spec fn Monitor.has_news_of(
     some(report) => is_new and report.key == key and identical(@verdict(key), some(report.verdict))
     none => not is_new
   }
+}
+
+spec fn Monitor.is_due(self, key: K, by: Moment) -> Bool {
+  @live.get(key) is some(:watching(watch)) and watch.instance.next_alarm() is some(at) and at < by
 }
 
 spec fn Monitor.is_decided(self, key: K) -> Bool {

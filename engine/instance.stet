@@ -15,6 +15,8 @@ pub type Instance<Event: Owned> {
 }
 
 pub fn Instance.new<Event: Owned, C: Owned>(plan: Plan<C>) -> Instance<Event> {
+  claim result.next_alarm() is none
+
   Instance {
     circuit: Circuit.new(),
     futures: plan.futures.map(operator => Future<Event>.new(operator)),
@@ -111,10 +113,37 @@ fn Instance.pass_on<Event: Owned, C: Owned>(
 
 // `wake` has to be called once the clock is past this time.
 pub fn Instance.next_alarm(self) -> Moment? {
+  // It's the earliest of the operators' alarms.
+  claim every future in @futures { is_no_later(result, future.next_alarm()) }
+  claim every past in @pasts { is_no_later(result, past.next_alarm()) }
+  claim result is none
+    or (any future in @futures { future.next_alarm() == result })
+    or (any past in @pasts { past.next_alarm() == result })
+
   var alarm: Moment? = none
-  for future in @futures { alarm = earlier(alarm, future.next_alarm()) }
-  for past in @pasts { alarm = earlier(alarm, past.next_alarm()) }
+  for at, future in @futures {
+    invariant every seen in @futures[..at] { is_no_later(alarm, seen.next_alarm()) }
+    invariant alarm is none or any seen in @futures { seen.next_alarm() == alarm }
+
+    alarm = earlier(alarm, future.next_alarm())
+  }
+
+  for at, past in @pasts {
+    invariant every seen in @futures { is_no_later(alarm, seen.next_alarm()) }
+    invariant every seen in @pasts[..at] { is_no_later(alarm, seen.next_alarm()) }
+    invariant alarm is none
+      or (any seen in @futures { seen.next_alarm() == alarm })
+      or (any seen in @pasts { seen.next_alarm() == alarm })
+
+    alarm = earlier(alarm, past.next_alarm())
+  }
+
   alarm
+}
+
+// No alarm at all counts as the latest.
+spec fn is_no_later(alarm: Moment?, other: Moment?) -> Bool {
+  if other is some(limit) { alarm is some(at) and at <= limit } else { true }
 }
 
 // Handles everything that's due at the next alarm.
