@@ -102,6 +102,12 @@ pub fn Monitor.observe(edit self, at: Moment, take event: Event) -> List<Report<
   claim @keeps_verdicts_of(old self)
   claim if succeeds { @has_news(result, old self) }
 
+  // To every other key, an event is the same as silence until then.
+  claim if succeeds { @differs_only_at(@key_of(old event), advanced(old self, at)) }
+
+  // Its own key is live, and unless that has a verdict, it has seen exactly one more event.
+  claim if succeeds { @has_taken_event(@key_of(old event), old self) }
+
   var reports = @advance(at)
   key = @key_of(event)
   if @deliver(key, at, event) is some(report) { reports.push(report) }
@@ -116,7 +122,8 @@ pub fn Monitor.advance(edit self, to: Moment) -> List<Report<Event, K>> fails Ba
   claim @keeps_verdicts_of(old self)
   claim if succeeds { @has_news(result, old self) }
 
-  // Every alarm that was due has gone off.
+  // Every alarm that was due has gone off, and a key that had none is just as it was.
+  claim @differs_only_where_due(to, old self)
   claim if succeeds {
     every key: K { not @is_due(key, to) }
   }
@@ -127,6 +134,7 @@ pub fn Monitor.advance(edit self, to: Moment) -> List<Report<Event, K>> fails Ba
   var reports = List<Report<Event, K>>()
   while @alarms.first() is some(alarm) and alarm.key.0 < to {
     invariant @has_news(reports, old self)
+    invariant @differs_only_where_due(to, old self)
 
     key = copy alarm.value
     if @step(key, :alarm) is some(report) { reports.push(report) }
@@ -194,7 +202,7 @@ fn Monitor.remove(edit self, key: K) -> State<Event>? {
 fn Monitor.deliver(edit self, key: K, at: Moment, take event: Event) -> Report<Event, K>? {
   proved require @now == at
   claim @differs_only_at(key, old self) and @keeps_verdicts_of(old self)
-  claim @has_news_of(key, result, old self)
+  claim @has_news_of(key, result, old self) and @has_taken_event(key, old self)
 
   if not @live.has(key) { @start(key) }
   if @live[key] is :decided(_) { return none }
@@ -216,6 +224,8 @@ type Step<Event: Owned> = alarm | event(Moment, Event)
 fn Monitor.step(edit self, key: K, take step: Step<Event>) -> Report<Event, K>? {
   proved require @verdict(key) is some(:undecided)
   claim @differs_only_at(key, old self) and @has_news_of(key, result, old self)
+  claim @is_decided(key)
+    or @event_count(key) == (old self).event_count(key) + if old step is :alarm { 0 } else { 1 }
   claim @live.has(key)
 
   :watching(watch) = edit @live[key] else panic("only an undecided key has an instance")
@@ -280,9 +290,47 @@ spec fn Monitor.is_decided(self, key: K) -> Bool {
   @verdict(key) is some(:satisfied(_) | :violated(_))
 }
 
-// No other key's verdict or progress is different.
+// No other key's verdict, progress or alarm is different, and nor is the clock or the rule.
 spec fn Monitor.differs_only_at(self, key: K, earlier: Monitor<Event, Condition, K>) -> Bool {
-  @now == earlier.now and every other: K {
-    other == key or identical(@live.get(other), earlier.live.get(other))
+  @now == earlier.now
+    and identical(@plan, earlier.plan)
+    and every other: K { other == key or @is_same_at(other, earlier) }
+}
+
+// The same keys are live, none has seen an event, and only those with an alarm before `to` differ.
+spec fn Monitor.differs_only_where_due(
+  self,
+  to: Moment,
+  earlier: Monitor<Event, Condition, K>,
+) -> Bool {
+  identical(@plan, earlier.plan) and every key: K {
+    if earlier.is_due(key, to) {
+      @live.has(key) and (@is_decided(key) or @event_count(key) == earlier.event_count(key))
+    } else {
+      @is_same_at(key, earlier)
+    }
   }
+}
+
+spec fn Monitor.is_same_at(self, key: K, earlier: Monitor<Event, Condition, K>) -> Bool {
+  identical(@live.get(key), earlier.live.get(key)) and every slot: (Moment, Int) {
+    (@alarms.get(slot) == key) == (earlier.alarms.get(slot) == key)
+  }
+}
+
+spec fn Monitor.has_taken_event(self, key: K, earlier: Monitor<Event, Condition, K>) -> Bool {
+  @is_decided(key) or (@live.has(key) and @event_count(key) == earlier.event_count(key) + 1)
+}
+
+spec fn Monitor.event_count(self, key: K) -> Int {
+  if @live.get(key) is some(:watching(watch)) { watch.instance.event_count } else { 0 }
+}
+
+// Only claims call this, since they can't call `advance` itself.
+fn advanced<Event: Owned, Condition: Owned + Copy, K: Key + Owned + Copy>(
+  take monitor: Monitor<Event, Condition, K>,
+  to: Moment,
+) -> Monitor<Event, Condition, K> {
+  _ = monitor.advance(to)
+  monitor
 }

@@ -10,7 +10,7 @@ pub type Instance<Event: Owned> {
   circuit: Circuit<Evidence<Event>>,
   futures: List<Future<Event>>,
   pasts: List<Past<Event>>,
-  event_count: Int,
+  pub readonly event_count: Int,
   root: Wire<Evidence<Event>>?,  // The rule's value at the first event, once there has been one.
 }
 
