@@ -71,6 +71,8 @@ pub fn Monitor.new(
   take meets: fn(Event, Condition) -> Bool,
   take key_of: fn(Event) -> K,
 ) -> Monitor<Event, Condition, K> {
+  claim result.now is none and every key: K { result.verdict(key) is none }
+
   Monitor {
     plan: plan_for(rule),
     meets,
@@ -91,7 +93,11 @@ pub fn Monitor.verdict(self, key: K) -> Verdict<Event>? {
 }
 
 // A key is live from its first event until it's retired or closed, even once it has a verdict.
-pub fn Monitor.live_keys(self) -> List<K> { @live.keys() }
+pub fn Monitor.live_keys(self) -> List<K> {
+  claim every key: K { result.has(key) == (@verdict(key) is not none) }
+
+  @live.keys()
+}
 
 // Advances the clock to `at`, and then gives the event to its key. Returns the verdicts that were
 // reached for any key, oldest first. Events may share a time.
@@ -175,15 +181,63 @@ pub fn Monitor.close(edit self, key: K) -> Verdict<Event>? {
 // Says that the whole stream has ended, and closes every undecided key, in the order that they
 // started. If the stream was only cut off, don't call this, since those keys really are undecided.
 pub fn Monitor.finish(take self) -> List<Report<Event, K>> {
+  // There's exactly one report for each undecided key, and none for any other.
+  claim every key: K {
+    result.count(report => report.key == key)
+      == if (old self).verdict(key) is some(:undecided) { 1 } else { 0 }
+  }
+
+  // Each is what `close` would have returned.
+  claim every report in result {
+    identical(some(report.verdict), closed(old self, report.key))
+  }
+
+  // They're in order of serial number.
+  claim every i in 1..result.size {
+    (old self).serial(result[i - 1].key) <= (old self).serial(result[i].key)
+  }
+
   now = @now else return []
   var watches = List<(K, Watch<Event>)>()
-  for (key, state) in take @live.into_list() {
+  states = @live.into_list()
+  spec all = states
+  prove every (key, state) in all { identical((old @live).get(key), some(state)) }
+  prove every key: K {
+    all.count(entry => entry.0 == key and entry.1 is :watching(_))
+      == if (old self).verdict(key) is some(:undecided) { 1 } else { 0 }
+  }
+
+  for at, (key, state) in take states {
+    invariant every (each_key, watch) in watches {
+      (old @live).get(each_key) is some(:watching(found)) and identical(found, watch)
+    }
+
+    invariant every each_key: K {
+      watches.count(entry => entry.0 == each_key)
+        == all[..at].count(entry => entry.0 == each_key and entry.1 is :watching(_))
+    }
+
     if take state is :watching(watch) { watches.push((key, watch)) }
   }
 
   watches.sort_by_int(((_, watch)) => watch.serial)
+  spec sorted = watches
+  prove every (each_key, watch) in sorted {
+    (old @live).get(each_key) is some(:watching(found)) and identical(found, watch)
+  }
+
   var reports = List<Report<Event, K>>()
-  for (key, watch) in take watches {
+  for at, (key, watch) in take watches {
+    invariant reports.size == at
+    invariant every i, report in reports {
+      report.key == sorted[i].0 and identical(report.verdict, sorted[i].1.instance.close(now))
+    }
+
+    invariant every each_key: K {
+      reports.count(report => report.key == each_key)
+        == sorted[..at].count(entry => entry.0 == each_key)
+    }
+
     reports.push(Report { key, verdict: watch.instance.close(now) })
   }
 
@@ -326,11 +380,22 @@ spec fn Monitor.event_count(self, key: K) -> Int {
   if @live.get(key) is some(:watching(watch)) { watch.instance.event_count } else { 0 }
 }
 
-// Only claims call this, since they can't call `advance` itself.
+spec fn Monitor.serial(self, key: K) -> Int {
+  if @live.get(key) is some(:watching(watch)) { watch.serial } else { -1 }
+}
+
+// Only claims call these two, since they can't call a method that edits.
 fn advanced<Event: Owned, Condition: Owned + Copy, K: Key + Owned + Copy>(
   take monitor: Monitor<Event, Condition, K>,
   to: Moment,
 ) -> Monitor<Event, Condition, K> {
   _ = monitor.advance(to)
   monitor
+}
+
+fn closed<Event: Owned, Condition: Owned + Copy, K: Key + Owned + Copy>(
+  take monitor: Monitor<Event, Condition, K>,
+  key: K,
+) -> Verdict<Event>? {
+  monitor.close(key)
 }
