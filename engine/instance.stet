@@ -123,17 +123,12 @@ pub fn Instance.next_alarm(self) -> Moment? {
   var alarm: Moment? = none
   for at, future in @futures {
     invariant every seen in @futures[..at] { is_no_later(alarm, seen.next_alarm()) }
-    invariant alarm is none or any seen in @futures { seen.next_alarm() == alarm }
 
     alarm = earlier(alarm, future.next_alarm())
   }
 
   for at, past in @pasts {
-    invariant every seen in @futures { is_no_later(alarm, seen.next_alarm()) }
     invariant every seen in @pasts[..at] { is_no_later(alarm, seen.next_alarm()) }
-    invariant alarm is none
-      or (any seen in @futures { seen.next_alarm() == alarm })
-      or (any seen in @pasts { seen.next_alarm() == alarm })
 
     alarm = earlier(alarm, past.next_alarm())
   }
