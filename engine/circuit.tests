@@ -27,6 +27,7 @@ test "a gate has a value as soon as its operands allow" {
   expect circuit.value(both) is none and circuit.value(either) == true
   circuit.define(x, fixed(false))
   expect circuit.value(both) == false and circuit.value(either) == true
+  expect circuit.settled_count == circuit.size()  // None was settled twice.
 }
 
 test "a value spreads along a very long chain" {

@@ -12,6 +12,10 @@ test "a repeat is left out of a chain's class, even if it's the chain's end" {
 
   expect classes.of_repeat(link(:both, z, y_or_z)) == z
   expect classes.of_repeat(link(:either, z, y_or_z)) == classes.of(link(:either, z, y))
+
+  // What it has found once, it knows without a search.
+  classes.steps_left = 0
+  expect classes.of_repeat(link(:both, z, y_or_z)) == z
 }
 
 // Bit n of a table is the value when each input i is bit i of n.

@@ -210,3 +210,11 @@ test "a burst's gates are freed when it's answered" {
   expect instance.observe(plan, Moment.epoch(), "b", meets) is :undecided
   expect instance.circuit.size() < 10 and instance.next_alarm() is none
 }
+
+test "a burst's gates are freed when its windows close in silence" {
+  plan = plan_for(always(has('a').implies(always(negate(has('x')), within(5s)))))
+  var instance = Instance<Text>.new(plan)
+  for _ in 0..5000 { _ = instance.observe(plan, Moment.epoch(), "a", meets) }
+  expect instance.advance(Moment.epoch() + 6s) is :undecided
+  expect instance.circuit.size() < 10 and instance.next_alarm() is none
+}

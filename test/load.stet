@@ -39,6 +39,8 @@ fn main() {
   )
   run("nested windows", nested_windows(100ms), 200_000)
   run_orders()
+  run_bursts("bursts that are answered", on_request(eventually(answer(), within(1s))))
+  run_bursts("bursts whose windows close", delayed_windows())
   run_many_kinds("40 kinds of request in turn", n => 1 << (n % kind_count))
   run_many_kinds("40 kinds of request in any mix", n => random.new(n).below(1 << kind_count))
   if peak_memory() - baseline > flat_limit { fail Failed { why: "memory grew with the stream" } }
@@ -56,6 +58,12 @@ fn nested_windows(width: Duration) -> Rule<Kind> {
   calm = always(negate(missing()), window)
   was_missing = once(eventually(missing(), within(width)), window)
   on_request(until(negate(was_missing), all_of([answer(), calm]), window))
+}
+
+fn delayed_windows() -> Rule<Kind> {
+  window = between(1s, 2s)
+  was_missing = once(eventually(missing(), within(1s)), window)
+  on_request(all_of([always(negate(missing()), window), negate(was_missing)]))
 }
 
 // One key gets an event every millisecond, and has to stay undecided.
@@ -84,6 +92,24 @@ fn run_orders() {
   }
 
   print_cost("a new key for each event", started, long_stream)
+}
+
+// Each key in turn has a burst of requests and one answer, and then stays live. It has to give the
+// burst's room back.
+fn run_bursts(name: Str, rule: Rule<Kind>) {
+  started = Clock.monotonic()
+  (key_count, burst) = (500, 600)
+  var monitor = Monitor.new(rule, is_kind, key_of)
+  for key in 0..key_count {
+    for n in 1..=burst {
+      event = Event { key, kind: if n == burst { :answer } else { :request } }
+      if not monitor.observe(Moment.epoch() + key * 10s + n * 100us, event).is_empty() {
+        fail Failed { why: "{name} was decided early" }
+      }
+    }
+  }
+
+  print_cost(name, started, key_count * burst)
 }
 
 // Each kind of request is a bit of an event, and has an answer of its own, which never comes.
