@@ -1,6 +1,10 @@
 # Notes
 
 ## Open questions
+- **Does each unanswered request count as an open obligation, for the bound on memory?** Not if it
+  waits for the same thing as another with no deadline. Those are merged, however many kinds there
+  are. But obligations that differ each count, and some deeply nested rules open a different one at
+  nearly every event, so they grow until they're answered. README.md's Costs says which.
 - **Is a rule judged at events, or at every instant?** At events. A key's rule starts at its first
   event, and `always` means "at each of the key's events". So `always(r, within(5s))` is satisfied
   by five seconds of silence, and silence can violate an `eventually`.

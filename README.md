@@ -83,29 +83,60 @@ as a satisfied `always` does, it cites how the stretch began and ended, and not 
 
 An event's cost, averaged over the stream, depends on the rule and not on how much its windows hold.
 A key's alarm costs the logarithm of the number of keys. One machine took 0.4 µs an event for the
-rule above, and 4 to 11 µs for five nested operators with windows of 100 to 50,000 events.
+rule above, and 3 to 10 µs for five nested operators with windows of 100 to 50,000 events.
 
 A live key with an open deadline takes about 2 KB. Beyond that, memory is linear in open obligations
 and in events inside windows. Obligations that wait for the same thing with no deadline are merged,
 so a million unanswered requests take the room of one, however many kinds of request there are.
+`always` over `all_of` 40 such rules stays under 2 MB, whichever of them each event meets. That level
+grows with the square of the number of parts, to about 40 MB for 300.
+
+Obligations that differ aren't merged, and deeper nesting can make a new one of nearly every event.
+That can happen when one operator keeps asking about another that has a window or a hold, with
+several kinds of unanswered obligation inside it. For example, `always(always(all_of(…),
+within(1s)))` over ten kinds of request in random order, 50 to a window, grows by about 3 KB an
+event until they're answered. It also happens when events meet ever new mixes of an `all_of` that's
+inside an `any_of` with another open obligation. To bound such a rule, give its innermost
+obligations deadlines.
 
 ## What's proved
 
-These are proved for calls that return, with the demo's types or with Ints.
+The proofs are about how the monitor handles keys, alarms and reports. They take the engine's
+answers as they come, so they don't show that a verdict is right, or that one is ever reached before
+`close`. They cover calls that return, with the demo's types or with Ints.
 
 - `observe` and `advance` refuse a time exactly when it's before the clock, and then change nothing.
 - Neither of them changes a verdict of satisfied or violated, or its witness.
-- Giving an event to one key changes no other key's verdict or progress. That it goes to the right
-  key, and that alarms go off on time, is only tested.
-- `retire` and `close` remove their key, leave every other key as it was, and return any verdict that
-  it had reached. `close` never answers undecided.
+- Each report that they return is the verdict which its key now has. Each key that reaches a verdict
+  in the call is reported exactly once, and no other key is.
+- After `observe`, the event's key is live, and unless it has a verdict, it has counted exactly one
+  more event. Every other key's verdict, progress and alarm are just as `advance` would have left
+  them.
+- `advance` starts and forgets no key, and changes only those with an alarm before the new time.
+  Afterward no undecided key has such an alarm. That the engine asks for its alarms at the right
+  times is only tested.
+- The table of alarms always has the earliest alarm of each undecided key's operators, and nothing
+  else, so a key that's decided, retired or closed leaves none behind.
+- `retire` and `close` remove their key, leave every other key and its alarm as they were, and
+  return any verdict that it had reached. `close` never answers undecided.
+- `finish` reports each undecided key exactly once, and no other key, with the verdict that `close`
+  would have returned.
+- A new monitor has no keys, and `live_keys` lists just the keys for which `verdict` has an answer.
 
 ## What's only tested
 
 - That verdicts are right. After each call, with random rules and streams, they're compared with the
   slow three-valued evaluation in tests/model.tests, which is itself checked on hand-worked cases.
-- That a witness is genuine and enough for its verdict, and is the same as if its key had been alone.
-- The bounds on memory, by counting the engine's gates and by test/load.stet.
+- That a witness is genuine and enough for its verdict, and is the same as if its key had been
+  alone. The first two are also checked with compactions forced, on rules that are drawn to be
+  merged.
+- That merging keeps each value and what it cites, on random circuits with every choice of inputs.
+- That reports come oldest first, and that ties and `finish` follow the order in which keys started.
+- The bounds on memory. The engine's gates are counted for random rules, and for up to 70 kinds of
+  open obligation. test/load.stet measures the process on long streams, wide windows, bursts and 40
+  kinds of request. The times and sizes under Costs were measured by hand, and no test holds them.
 
-The engine's indexes and internal assumptions are checked at run time, and so are a window's bounds:
-a negative or backwards window panics. engine/circuit.stet is the place to start reading it.
+## What's checked at run time
+
+The engine's indexes and internal assumptions are, and so are a window's bounds: a negative or
+backwards window panics. engine/circuit.stet is the place to start reading the engine.
