@@ -43,6 +43,16 @@ test "an inner obligation that outlasts its outer window is cited too" {
   expect outcome(rule, "0x 3r") == "violated at 13: 0x, deadline 5 from 0x, deadline 13 from 3r"
 }
 
+test "a procedure of forty steps, each with its own deadline, gets its verdict" {
+  var rule = holds('z')
+  for _ in 0..20 {
+    rule = until(holds('a'), until(holds('b'), rule, within(5s)), within(5s))
+  }
+
+  script = List.filled_by(20, n => "{2 * n}a {2 * n + 1}b ").join("")
+  expect outcome(rule, "{script} 40z") == "satisfied at 40: 40z"
+}
+
 // Each stretch is long enough to be compacted and merged many times, with no help from the test.
 fn stretch(at: Int, words: [Str]) -> Text { words.map(word => "{at}{word} ").join("").repeat(200) }
 
