@@ -168,6 +168,35 @@ test "merging changes no wire's value or grounds, whatever the inputs turn out t
   expect merged_samples == 3
 }
 
+test "an explanation has every fact, and is no longer than the work that led to it" (seed: Int) {
+  var rng = random.new(seed), sample = Sample { circuit: Circuit.new(), inputs: [], wires: [] }
+  var facts = List<Set<Char>>()  // What each wire rests on.
+  for n in 0..40 {
+    name = Char(u8('0' + n))
+    if n < 2 or rng.chance(0.2) {
+      input = sample.circuit.input(true)
+      sample.inputs.push(input)
+      rest = if rng.chance(0.5) { input.wire<Char>() } else { fixed<Char>(true) }
+      sample.wires.push(sample.circuit.pair(:both, fact(true, name), rest))
+      facts.push(Set.of([name]))
+    } else {
+      // Recent wires have most of their grounds in common.
+      (first, second) = (n - 1 - rng.below(2), n - 1 - rng.below(2))
+      sample.wires.push(sample.circuit.pair(:both, sample.wires[first], sample.wires[second]))
+      facts.push(facts[first].union(facts[second]))
+    }
+
+    if rng.chance(0.2) { sample.circuit = sample.begin_compaction().finish() }
+  }
+
+  sample.circuit.close()
+  for n, wire in sample.wires {
+    explanation = sample.circuit.explain(wire)
+    expect Set.of(explanation) == facts[n]
+    expect explanation.size <= n + 1
+  }
+}
+
 test "wires of one class always have the same value" (seed: Int) {
   var rng = random.new(seed), sample = random_sample(edit rng), moved = copy sample
   merger = moved.begin_compaction().target
