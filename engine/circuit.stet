@@ -46,6 +46,7 @@ pub type Circuit<Fact: Owned> {
   gates: List<Gate<Fact>> = [],
   readers: List<Reader> = [],
   settled_count: Int = 0,
+  last_grounds_id: Int = 0,               // Grounds outlive a compaction, so this does too.
   pub readonly compacted_size: Size = 0,  // How many gates the last compaction found to be needed.
 }
 
@@ -119,7 +120,7 @@ pub fn Circuit.close(edit self) {
 fn Circuit.build(edit self, take formula: Formula<Fact>) -> Wire<Fact> {
   if @sole_operand(formula) is some(operand) { return operand }
   if formula.first is :fixed(value, first) and formula.second is :fixed(_, second) {
-    return :fixed(value, first.joined(second))
+    return :fixed(value, first.joined(second, edit @last_grounds_id))
   }
 
   id = @input(false).gate

@@ -21,7 +21,7 @@ pub type Compaction<Fact: Owned> {
 
 pub fn Compaction.new(take source: Circuit<Fact>) -> Compaction<Fact> {
   moved = List<Wire<Fact>?>.filled(source.size(), none)
-  target = Merger<Fact>.new(source.size())
+  target = Merger<Fact>.new(source)
   Compaction { source, target, moved, path: [] }
 }
 

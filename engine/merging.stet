@@ -37,9 +37,10 @@ type Shape {
   stretch: Int? = none,       // The head of its stretch. This stays none if nothing reads the gate.
 }
 
-fn Merger.new(source_size: Size) -> Merger<Fact> {
+fn Merger.new(source: Circuit<Fact>) -> Merger<Fact> {
+  source_size = source.size()
   var merger = Merger<Fact> {
-    circuit: Circuit.new(),
+    circuit: Circuit { last_grounds_id: source.last_grounds_id },
     classes: Classes(search_steps_per_gate * source_size),
   }
 
