@@ -128,6 +128,10 @@ pub fn Future.wake(edit self, edit circuit: Circuit<Evidence<Event>>) -> Grounds
   Grounds.empty()
 }
 
+pub fn Future.entry_count(self) -> Int {
+  @delayed.size + @holds_before_window.entry_count() + @goals_in_window.entry_count()
+}
+
 pub fn Future.move(edit self, edit compaction: Compaction<Evidence<Event>>) {
   @delayed.shrink_to_fit()
   for i in 0..@delayed.size { compaction.move_input(edit @delayed[i].value) }

@@ -200,6 +200,11 @@ fn Instance.tidy(edit self) {
   if @circuit.is_worth_compacting() { @compact() }
 }
 
+// How many events and obligations are waiting in the operators' queues.
+fn Instance.entry_count(self) -> Int {
+  @futures.sum(future => future.entry_count()) + @pasts.sum(past => past.entry_count())
+}
+
 fn Instance.compact(edit self) {
   var compaction = Compaction.new(replace(edit @circuit, Circuit.new()))
   if edit @root is some(root) { compaction.move(edit root) }

@@ -218,3 +218,24 @@ test "a burst's gates are freed when its windows close in silence" {
   expect instance.advance(Moment.epoch() + 6s) is :undecided
   expect instance.circuit.size() < 10 and instance.next_alarm() is none
 }
+
+// What a compaction has to go through.
+fn Instance.bulk(self) -> Int { @circuit.size() + @entry_count() }
+
+test "compactions cost no more than a multiple of what the events built, however full the windows" {
+  set_time_limit(120s)
+  var rng = random.new(each(0..40))
+  plan = plan_for(always(any_of([random_lasting_rule(edit rng), awaits('z')])))
+  odds = random_odds(edit rng)
+  var instance = Instance<Text>.new(plan), built = 0, compacted = 0
+  for n in 0..4000 {
+    at = Moment.epoch() + n * 1ms
+    (gates, bulk) = (instance.circuit.size(), instance.bulk())
+    expect instance.advance(at) is :undecided
+    expect instance.observe(plan, at, random_word(edit rng, odds), meets) is :undecided
+    built += max(1, instance.bulk() - bulk)
+    if instance.circuit.size() < gates { compacted += bulk }
+  }
+
+  expect compacted <= 20 * built
+}

@@ -26,6 +26,8 @@ type Group<Fact: Owned> { to_pivot: Input, from_pivot: Wire<Fact> }
 
 pub fn Lookahead.new(join: Join) -> Lookahead<Fact> { Lookahead { join } }
 
+pub fn Lookahead.entry_count(self) -> Int { @windows.size }
+
 pub fn Lookahead.next_deadline(self) -> Moment? { @windows.first()?.deadline }
 
 // Opens a window, and returns its value. If it closes without a decisive wire, it cites `grounds`.

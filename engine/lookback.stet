@@ -26,6 +26,8 @@ pub fn Lookback.push(edit self, edit circuit: Circuit<Fact>, at: Moment, wire: W
   @arriving_total = circuit.link(@join, wire, @arriving_total)
 }
 
+pub fn Lookback.entry_count(self) -> Int { @leaving.size + @arriving.size }
+
 pub fn Lookback.oldest_time(self) -> Moment? { @leaving.last()?.at else @arriving.first()?.at }
 
 pub fn Lookback.drop_oldest(edit self, edit circuit: Circuit<Fact>) {

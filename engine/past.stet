@@ -101,6 +101,10 @@ fn Past.next_exit(self) -> Moment? {
   (try @goals_in_window.oldest_time()) + (try @operator.window.to)
 }
 
+pub fn Past.entry_count(self) -> Int {
+  @recent.size + @recent_holds.entry_count() + @goals_in_window.entry_count()
+}
+
 pub fn Past.move(edit self, edit compaction: Compaction<Evidence<Event>>) {
   for i in 0..@recent.size {
     compaction.move(edit @recent[i].goal)
