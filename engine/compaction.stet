@@ -5,10 +5,15 @@ part of circuit
 // Below this many gates, a compaction would cost more than it saves.
 const smallest_to_compact = 32
 
-// Either sign means that the work since the last compaction is enough to pay for another.
-pub fn Circuit.is_worth_compacting(self) -> Bool {
+// A compaction also goes through each entry that the circuit's owner holds, even one with no gate.
+const most_entries_per_gate = 4
+
+pub fn Circuit.is_worth_compacting(self, entry_count: Int) -> Bool {
   size = @gates.size
-  size >= smallest_to_compact and (size > 2 * @compacted_size or @settled_count > size / 3)
+  if size < max(smallest_to_compact, entry_count / most_entries_per_gate) { return false }
+
+  // Either sign means that the work since the last compaction is enough to pay for another.
+  size > 2 * @compacted_size or @settled_count > size / 3
 }
 
 // The circuit's owner passes in each wire and input that it holds, and then calls `finish`.

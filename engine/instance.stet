@@ -197,7 +197,7 @@ fn order_of<Event: Owned>(item: Evidence<Event>) -> (Moment, Int, Int) {
 }
 
 fn Instance.tidy(edit self) {
-  if @circuit.is_worth_compacting() { @compact() }
+  if @circuit.is_worth_compacting(@entry_count()) { @compact() }
 }
 
 // How many events and obligations are waiting in the operators' queues.
