@@ -5,7 +5,7 @@ import ../rules {
   within,
 }
 import ../tests/justification { expect_justified }
-import ../tests/model { Entry, History, truth_of }
+import ../tests/model { Entry, History, second, truth_of }
 import ../tests/samples {
   meets, random_answers, random_gap, random_lasting_rule, random_odds, random_repeating_rule,
   random_obligation, random_rule, random_word,
@@ -238,4 +238,24 @@ test "compactions cost no more than a multiple of what the events built, however
   }
 
   expect compacted <= 20 * built
+}
+
+test "whatever the rule, a burst's gates are freed once it has left the windows" {
+  set_time_limit(120s)
+  var rng = random.new(each(0..60))
+  for rule in [random_lasting_rule(edit rng), random_rule(edit rng, 1, random_obligation)] {
+    plan = plan_for(always(any_of([rule, awaits('z')])))
+    odds = random_odds(edit rng)
+    var instance = Instance<Text>.new(plan)
+
+    // Silence follows, or else a trickle of one event a second.
+    trickle = List.filled_by(if rng.chance(0.5) { 0 } else { 60 }, n => second(n))
+    for at in List.filled(1500, second(0)) + trickle {
+      expect instance.advance(at) is :undecided
+      expect instance.observe(plan, at, random_word(edit rng, odds), meets) is :undecided
+    }
+
+    expect instance.advance(second(60)) is :undecided
+    expect instance.circuit.size() < 1000
+  }
 }
