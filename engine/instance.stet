@@ -6,12 +6,17 @@ import ./grounds { Grounds }
 import ./past { Past }
 import ./plan { Node, Plan }
 
+// Fewer entries than this hold too little memory to be worth a compaction.
+const smallest_burst = 32
+
 pub type Instance<Event: Owned> {
   circuit: Circuit<Evidence<Event>>,
   futures: List<Future<Event>>,
   pasts: List<Past<Event>>,
   pub readonly event_count: Int,
   root: Wire<Evidence<Event>>?,  // The rule's value at the first event, once there has been one.
+  most_entries: Int = 0,  // The highest `entry_count` since the last compaction.
+  allowance: Int = 0,  // How many gates the compactions that follow bursts may still go through.
 }
 
 pub fn Instance.new<Event: Owned, C: Owned>(plan: Plan<C>) -> Instance<Event> {
@@ -197,7 +202,22 @@ fn order_of<Event: Owned>(item: Evidence<Event>) -> (Moment, Int, Int) {
 }
 
 fn Instance.tidy(edit self) {
-  if @circuit.is_worth_compacting(@entry_count()) { @compact() }
+  entries = @entry_count()
+  @most_entries = max(@most_entries, entries)
+
+  // A burst can leave the windows without giving any gate a value, so the circuit can't tell that
+  // it's over. But the gates may be needed for something else, so looking has to be paid for.
+  is_burst_over = @most_entries >= max(smallest_burst, 4 * entries)
+  if is_burst_over and @circuit.size() <= @allowance + @most_entries {
+    @allowance += @most_entries - @circuit.size()
+    @compact()
+  }
+
+  // What one compaction merges, the next frees. That can't wait for an event which may never come.
+  while @circuit.is_worth_compacting(entries) {
+    @allowance += 2 * @circuit.size()
+    @compact()
+  }
 }
 
 // How many events and obligations are waiting in the operators' queues.
@@ -211,4 +231,5 @@ fn Instance.compact(edit self) {
   for edit future in @futures { future.move(edit compaction) }
   for edit past in @pasts { past.move(edit compaction) }
   @circuit = compaction.finish()
+  @most_entries = @entry_count()
 }

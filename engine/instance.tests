@@ -259,3 +259,18 @@ test "whatever the rule, a burst's gates are freed once it has left the windows"
     expect instance.circuit.size() < 1000
   }
 }
+
+test "small bursts don't keep setting off compactions of a large circuit" {
+  set_time_limit(120s)
+  recently = holds(-2).implies(once(holds(99), at_least(1ms)))
+  plan = plan_for(always(all_of([all_of(List.filled_by(70, request)), recently])))
+  var instance = Instance<List<Int>>.new(plan), compacted = 0
+  for kind in 0..70 { _ = instance.observe(plan, second(0), [kind], is_listed) }
+  for n in 0..50 {
+    for _ in 0..smallest_burst { _ = instance.observe(plan, second(n), [99], is_listed) }
+    expect instance.advance(second(n + 1)) is :undecided
+    if instance.most_entries == 0 { compacted += instance.circuit.size() }
+  }
+
+  expect compacted <= 10 * instance.circuit.size()
+}

@@ -106,6 +106,7 @@ pub fn Past.entry_count(self) -> Int {
 }
 
 pub fn Past.move(edit self, edit compaction: Compaction<Evidence<Event>>) {
+  @recent.shrink_to_fit()
   for i in 0..@recent.size {
     compaction.move(edit @recent[i].goal)
     compaction.move(edit @recent[i].hold)
