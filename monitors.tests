@@ -106,3 +106,12 @@ test "finishing reports the undecided keys in the order that they started" {
   expect monitor.finish().map(report => "{report.key} {describe(report.verdict)}")
     == ["2 satisfied at 6: 6x, end 6", "3 violated at 6: 6r, end 6"]
 }
+
+test "a verdict from finish is the key's verdict, and a late event doesn't overturn it" {
+  var monitor = monitor_for(answered())
+  _ = play(edit monitor, 1, "0r")
+  expect monitor.finish().map(report => describe(report.verdict)) == ["violated at 0: 0r, end 0"]
+  expect play(edit monitor, 1, "1a").is_empty()
+  expect monitor.finish().map(report => describe(report.verdict)) == []
+  expect describe(monitor.verdict(1)) == "violated at 0: 0r, end 0" and monitor.alarms.is_empty()
+}
