@@ -11,8 +11,13 @@ import ./scripted { Note, NoteMonitor, monitor_for }
 
 const key_count = 3
 
-// What's known of a live key: its events, and the verdict that was last seen.
-data Known { entries: List<Entry> = [], verdict: Verdict<Note> = :undecided }
+// What's known of a live key: its events, the verdict that was last seen, and whether `finish` has
+// ended its history.
+data Known {
+  entries: List<Entry> = [],
+  verdict: Verdict<Note> = :undecided,
+  has_ended: Bool = false,
+}
 
 type Trial { rule: Rule<Char>, monitor: NoteMonitor, now: Moment, keys: Map<Int, Known> }
 
@@ -36,14 +41,16 @@ fn Trial.step(edit self, edit rng: Rng, odds: [F64]) {
     0 => expect @monitor.retire(key) == @keys.swap_remove(key)?.verdict
     1 => @check_closed(key, @monitor.close(key))
     2 => expect @monitor.observe(@now - 1us, note) fails Backdated { .. }
-    3..=7 => {
+    3 => if rng.chance(0.3) { @finish() }
+    4..=8 => {
       @now += random_gap(edit rng)
       reports = @monitor.advance(@now)
     }
     else => {
       @now += random_gap(edit rng)
       reports = @monitor.observe(@now, note)
-      @keys.get_or_insert(key, Known {}).entries.push(Entry { at: @now, word: note.word })
+      edit known = @keys.get_or_insert(key, Known {})
+      if not known.has_ended { known.entries.push(Entry { at: @now, word: note.word }) }
     }
   }
 
@@ -80,11 +87,11 @@ fn Trial.check_closed(edit self, key: Int, closed: Verdict<Note>?) {
 }
 
 fn Trial.finish(edit self) {
-  for report in replace(edit @monitor, monitor_for(@rule)).finish() {
-    expect @keys[report.key].verdict is :undecided
-    @check_closed(report.key, report.verdict)
+  for _, edit known in @keys {
+    if known.verdict is :undecided { known.has_ended = true }
   }
 
+  @check_reports(@monitor.finish())
   expect @keys.all((_, known) => known.verdict is not :undecided)
 }
 
@@ -101,7 +108,9 @@ fn Trial.verdict_alone(self, key: Int, has_ended: Bool) -> Verdict<Note>? {
   if has_ended { alone.close(key) } else { alone.verdict(key) }
 }
 
-fn Trial.history(self, key: Int) -> History { History { entries: @keys[key].entries, now: @now } }
+fn Trial.history(self, key: Int) -> History {
+  History { entries: @keys[key].entries, now: @now, has_ended: @keys[key].has_ended }
+}
 
 fn decided_at(verdict: Verdict<Note>) -> Moment {
   (:satisfied(witness) | :violated(witness)) = verdict else panic("a report has a verdict")
