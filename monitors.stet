@@ -178,16 +178,18 @@ pub fn Monitor.close(edit self, key: K) -> Verdict<Event>? {
   }
 }
 
-// Says that the whole stream has ended, and closes every undecided key, in the order that they
-// started. If the stream was only cut off, don't call this, since those keys really are undecided.
-pub fn Monitor.finish(take self) -> List<Report<Event, K>> {
-  // There's exactly one report for each undecided key, and none for any other.
+// Says that the whole stream has ended, and gives every undecided key its final verdict, in the
+// order that they started. The keys stay live, so a late event can't overturn those. If the stream
+// was only cut off, don't call this, since those keys really are undecided.
+pub fn Monitor.finish(edit self) -> List<Report<Event, K>> {
+  claim @keeps_verdicts_of(old self) and @has_news(result, old self) and @now == old @now
+
+  // The same keys are live, and they all have verdicts.
   claim every key: K {
-    result.count(report => report.key == key)
-      == if (old self).verdict(key) is some(:undecided) { 1 } else { 0 }
+    if (old self).verdict(key) is none { @verdict(key) is none } else { @is_decided(key) }
   }
 
-  // Each is what `close` would have returned.
+  // Each report is what `close` would have returned.
   claim every report in result {
     identical(some(report.verdict), closed(old self, report.key))
   }
@@ -197,51 +199,63 @@ pub fn Monitor.finish(take self) -> List<Report<Event, K>> {
     (old self).serial(result[i - 1].key) <= (old self).serial(result[i].key)
   }
 
-  now = @now else return []
-  var watches = List<(K, Watch<Event>)>()
-  states = @live.into_list()
-  spec all = states
-  prove every (key, state) in all { identical((old @live).get(key), some(state)) }
-  prove every key: K {
-    all.count(entry => entry.0 == key and entry.1 is :watching(_))
-      == if (old self).verdict(key) is some(:undecided) { 1 } else { 0 }
-  }
-
-  for at, (key, state) in take states {
-    invariant every (each_key, watch) in watches {
-      (old @live).get(each_key) is some(:watching(found)) and identical(found, watch)
-    }
-
-    invariant every each_key: K {
-      watches.count(entry => entry.0 == each_key)
-        == all[..at].count(entry => entry.0 == each_key and entry.1 is :watching(_))
-    }
-
-    if take state is :watching(watch) { watches.push((key, watch)) }
-  }
-
-  watches.sort_by_int(((_, watch)) => watch.serial)
-  spec sorted = watches
-  prove every (each_key, watch) in sorted {
-    (old @live).get(each_key) is some(:watching(found)) and identical(found, watch)
-  }
-
+  keys = @undecided_keys()
   var reports = List<Report<Event, K>>()
-  for at, (key, watch) in take watches {
-    invariant reports.size == at
+  for at, key in keys {
+    invariant reports.size == at and @now == old @now
+    invariant @has_news(reports, old self)
     invariant every i, report in reports {
-      report.key == sorted[i].0 and identical(report.verdict, sorted[i].1.instance.close(now))
+      report.key == keys[i] and identical(some(report.verdict), closed(old self, report.key))
     }
 
-    invariant every each_key: K {
-      reports.count(report => report.key == each_key)
-        == sorted[..at].count(entry => entry.0 == each_key)
+    invariant every other: K {
+      if keys[..at].has(other) {
+        @is_decided(other)
+      } else {
+        identical(@live.get(other), (old @live).get(other))
+      }
     }
 
-    reports.push(Report { key, verdict: watch.instance.close(now) })
+    reports.push(@conclude(key))
   }
 
   reports
+}
+
+fn Monitor.undecided_keys(self) -> List<K> {
+  claim every key: K {
+    result.count(each => each == key) == if @verdict(key) is some(:undecided) { 1 } else { 0 }
+  }
+
+  claim every i in 1..result.size { @serial(result[i - 1]) <= @serial(result[i]) }
+
+  var keys = List<K>()
+  for key, state in @live {
+    invariant every other: K {
+      keys.count(each => each == other)
+        == if not _rest.has(other) and @verdict(other) is some(:undecided) { 1 } else { 0 }
+    }
+
+    if state is :watching(_) { keys.push(key) }
+  }
+
+  keys.sort_by_int(key => @serial(key))
+  keys
+}
+
+// Closes a key, but keeps it live.
+fn Monitor.conclude(edit self, key: K) -> Report<Event, K> {
+  proved require @verdict(key) is some(:undecided)
+  claim @differs_only_at(key, old self) and @has_news_of(key, result, old self)
+  claim identical(some(result.verdict), closed(old self, key))
+
+  verdict = @close(key) else panic("an undecided key is live")
+  @live[key] = :decided(verdict)
+  Report { key, verdict }
+}
+
+fn Monitor.serial(self, key: K) -> Int {
+  if @live.get(key) is some(:watching(watch)) { watch.serial } else { -1 }
 }
 
 fn Monitor.remove(edit self, key: K) -> State<Event>? {
@@ -378,10 +392,6 @@ spec fn Monitor.has_taken_event(self, key: K, earlier: Monitor<Event, Condition,
 
 spec fn Monitor.event_count(self, key: K) -> Int {
   if @live.get(key) is some(:watching(watch)) { watch.instance.event_count } else { 0 }
-}
-
-spec fn Monitor.serial(self, key: K) -> Int {
-  if @live.get(key) is some(:watching(watch)) { watch.serial } else { -1 }
 }
 
 // Only claims call these two, since they can't call a method that edits.
