@@ -268,7 +268,8 @@ fn Monitor.remove(edit self, key: K) -> State<Event>? {
 }
 
 fn Monitor.deliver(edit self, key: K, at: Moment, take event: Event) -> Report<Event, K>? {
-  proved require @now == at
+  // Otherwise a late event could meet a deadline that has elapsed.
+  proved require @now == at and not @is_due(key, at)
   claim @differs_only_at(key, old self) and @keeps_verdicts_of(old self)
   claim @has_news_of(key, result, old self) and @has_taken_event(key, old self)
 

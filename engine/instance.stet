@@ -148,7 +148,7 @@ spec fn is_no_later(alarm: Moment?, other: Moment?) -> Bool {
 
 // Handles everything that's due at the next alarm.
 pub fn Instance.wake(edit self) -> Verdict<Event> {
-  alarm = @next_alarm() else return :undecided
+  alarm = @next_alarm() else panic("only an instance with an alarm is woken")
   for slot in 0..@futures.size {
     while @futures[slot].next_alarm() == alarm {
       deadline = @futures[slot].wake(edit @circuit)
