@@ -5,6 +5,9 @@
   waits for the same thing as another with no deadline. Those are merged, however many kinds there
   are. But obligations that differ each count, and some deeply nested rules open a different one at
   nearly every event, so they grow until they're answered. README.md's Costs says which.
+- **Should a witness be enough to check a verdict without the stream?** It isn't. Its size is bounded
+  by the rule, and a goal that was met in time is cited without the event that opened its window,
+  unless a condition cites that. The alternative is to cite the start of every search.
 - **Is a rule judged at events, or at every instant?** At events. A key's rule starts at its first
   event, and `always` means "at each of the key's events". So `always(r, within(5s))` is satisfied
   by five seconds of silence, and silence can violate an `eventually`.
@@ -30,5 +33,6 @@
 - A verdict that a deadline settles is dated at that deadline, however late the clock got there.
 - `close` and `finish` treat a deadline that hasn't elapsed as one that can no longer be met. They
   cite the end of the stream in its place.
+- After `finish`, events are still accepted. Live keys ignore them, and any other key starts afresh.
 - The function that tests conditions may be skipped where its answer can't matter.
 - The table of keys keeps the room that it needed at its fullest.

@@ -69,7 +69,7 @@ Any rule can go inside any other.
 | `live_keys()` | Lists the keys that have had an event, and haven't been retired or closed since. |
 | `retire(key)` | Forgets a key, and returns its verdict so far. Its next event would start it afresh. |
 | `close(key)` | Says that a key has had its last event, and retires it with a final verdict. An `eventually` or `until` that's still waiting is false, and an unbroken `always` is true. |
-| `finish()` | Ends the stream, and returns a final verdict for each key that was undecided. |
+| `finish()` | Ends the stream, and returns a final verdict for each key that was undecided. The keys stay live with their verdicts. |
 
 `observe` and `advance` fail with `Backdated` for a time before the clock. A key with a verdict
 ignores further events, and stays live until you retire or close it. So do that as you handle its
@@ -77,7 +77,9 @@ report, unless it may have more events.
 
 A witness (see verdicts.stet) lists events, elapsed deadlines and perhaps the end of the stream, in
 order of time. Its size is bounded by the rule. So where a verdict rests on every event in a stretch,
-as a satisfied `always` does, it cites how the stretch began and ended, and not each event in it.
+as a satisfied `always` does, it doesn't cite each of them. A search that fails cites where it began,
+and the break, deadline or end of the stream that stopped it, if any. One that succeeds cites only
+what it found, and not where its window began or the events at which its `hold` was true.
 
 ## Costs
 
@@ -111,7 +113,7 @@ answers as they come, so they don't show that a verdict is right, or that one is
   in the call is reported exactly once, and no other key is.
 - After `observe`, the event's key is live, and unless it has a verdict, it has counted exactly one
   more event. Every other key's verdict, progress and alarm are just as `advance` would have left
-  them.
+  them. A key is never given an event while it has an alarm before that event's time.
 - `advance` starts and forgets no key, and changes only those with an alarm before the new time.
   Afterward no undecided key has such an alarm. That the engine asks for its alarms at the right
   times is only tested.
@@ -120,21 +122,24 @@ answers as they come, so they don't show that a verdict is right, or that one is
 - `retire` and `close` remove their key, leave every other key and its alarm as they were, and
   return any verdict that it had reached. `close` never answers undecided.
 - `finish` reports each undecided key exactly once, and no other key, with the verdict that `close`
-  would have returned.
+  would have returned. That's then the key's verdict. It changes no earlier one, and forgets no key.
 - A new monitor has no keys, and `live_keys` lists just the keys for which `verdict` has an answer.
 
 ## What's only tested
 
 - That verdicts are right. After each call, with random rules and streams, they're compared with the
   slow three-valued evaluation in tests/model.tests, which is itself checked on hand-worked cases.
-- That a witness is genuine and enough for its verdict, and is the same as if its key had been
-  alone. The first two are also checked with compactions forced, on rules that are drawn to be
-  merged.
+- That a witness is genuine, cites a reason that's true of its key's whole history, and is the same
+  as if its key had been alone. The first two are also checked with compactions forced, on rules
+  that are drawn to be merged.
 - That merging keeps each value and what it cites, on random circuits with every choice of inputs.
 - That reports come oldest first, and that ties and `finish` follow the order in which keys started.
 - The bounds on memory. The engine's gates are counted for random rules, and for up to 70 kinds of
   open obligation. test/load.stet measures the process on long streams, wide windows, bursts and 40
-  kinds of request. The times and sizes under Costs were measured by hand, and no test holds them.
+  kinds of request, and test/bursts.stet on bursts that pass through a look back.
+- That an event's cost doesn't grow with the windows. Compactions' work is counted for random rules,
+  and test/wide_window.stet times one. The times and sizes under Costs were measured by hand, and no
+  test holds them.
 
 ## What's checked at run time
 
