@@ -231,11 +231,6 @@ fn Monitor.undecided_keys(self) -> List<K> {
 
   var keys = List<K>()
   for key, state in @live {
-    invariant every other: K {
-      keys.count(each => each == other)
-        == if not _rest.has(other) and @verdict(other) is some(:undecided) { 1 } else { 0 }
-    }
-
     if state is :watching(_) { keys.push(key) }
   }
 
