@@ -1,38 +1,56 @@
 # Notes
 
 ## Open questions
-- **Does each unanswered request count as an open obligation, for the bound on memory?** Not if it
-  waits for the same thing as another with no deadline. Those are merged, however many kinds there
-  are. But obligations that differ each count, and some deeply nested rules open a different one at
-  nearly every event, so they grow until they're answered. README.md's Costs says which.
-- **Should a witness be enough to check a verdict without the stream?** It isn't. Its size is bounded
-  by the rule, and a goal that was met in time is cited without the event that opened its window,
-  unless a condition cites that. The alternative is to cite the start of every search.
-- **Is a rule judged at events, or at every instant?** At events. A key's rule starts at its first
-  event, and `always` means "at each of the key's events". So `always(r, within(5s))` is satisfied
-  by five seconds of silence, and silence can violate an `eventually`.
-- **Does an answer that comes exactly at the deadline count?** Yes. Both ends of a window are
-  included, and events may share a time. So a deadline has elapsed only once the clock is past it.
-- **Is a key with a verdict still live?** Yes, until the caller retires or closes it. If the monitor
-  forgot it unasked, the key's next event would start again and could give the opposite verdict.
+None.
 
 ## Rules that must always hold
 1. A verdict of satisfied or violated is never taken back or changed.
 2. After every call, each key's verdict is the one that slow three-valued evaluation of its whole
    history gives: never earlier, never later, and never different.
-3. A verdict cites real events of its own key and deadlines that really elapsed, and they explain it.
+3. A verdict or a breach cites real events of its own key and deadlines that really elapsed, and
+   they explain it. A breach always cites its opening event.
 4. What one key's events say never affects another key. Keys share only the clock.
-5. A backdated event is refused, and changes nothing.
-6. Memory grows with live keys, open obligations and events inside time windows, and never just
-   with the length of the stream.
+5. A backdated event or advance is refused, and changes nothing.
+6. Memory grows with live keys, open obligations, open cases and events inside time windows, and
+   never just with the length of the stream or with settled cases.
+7. In an audit, every case that turns out false is reported exactly once, by the very call that
+   settles it, and no other case is ever reported.
+8. For each check, after every call, opened equals kept plus breached plus dropped plus open, and
+   only the count of open cases can fall.
+9. Adding a check never changes another check's breaches or counts.
 
 ## Other rules
+- A rule is judged at events, and not at every instant. A monitor's rule starts at the key's first
+  event, and `always` means "at each of the key's events". So `always(r, within(5s))` is satisfied
+  by five seconds of silence, and silence can violate an `eventually`.
+- An answer that comes exactly at the deadline counts. Both ends of a window are included, and
+  events may share a time. So a deadline has elapsed only once the clock is past it.
+- A key with a verdict stays live until the caller retires or closes it.
+- Obligations that differ may each take memory. Those that wait for the same thing with no deadline
+  are merged.
+- A witness needn't be enough to check a verdict without the stream.
 - Events at the same time keep the order in which they were observed. An answer that's observed
   before a request doesn't answer it, even if they share a time.
-- Reports come in order of time. Deadlines that tie are in the order in which their keys started.
-- A verdict that a deadline settles is dated at that deadline, however late the clock got there.
+- A monitor's reports come in order of time. Deadlines that tie are in the order in which their keys
+  started.
+- A verdict or a breach that a deadline settles is dated at that deadline, however late the clock
+  got there.
 - `close` and `finish` treat a deadline that hasn't elapsed as one that can no longer be met. They
   cite the end of the stream in its place.
 - After `finish`, events are still accepted. Live keys ignore them, and any other key starts afresh.
 - The function that tests conditions may be skipped where its answer can't matter.
-- The table of keys keeps the room that it needed at its fullest.
+- The table of keys needn't shrink. It keeps the room that it needed at its fullest.
+
+In an audit:
+- Each event opens one case for each check whose trigger it meets. The case asks whether the rule is
+  true at that event, given the key's whole history. A breach ends only its own case.
+- Breaches come oldest first. Ties go by the order in which keys started, then the opening event's
+  position, then the order of the checks. Live keys and open cases are listed in that order too.
+- A key starts at its first event, even one that meets no trigger.
+- Closing a key settles its open cases, and retiring it counts them as dropped. Both forget the key,
+  but not its part of the counts. For a key that isn't live, they say so and change nothing.
+- A key that `finish` has ended has no open cases. Once it's closed or retired, it can start afresh.
+- A repeated name is refused with an error that gives it. Names are compared exactly. If several are
+  repeated, the error gives the one whose repeat comes first. An audit may have no checks.
+- Averaged over the stream, an event's cost doesn't grow with the number of open cases, apart from
+  those that it settles.
