@@ -6,7 +6,7 @@
 import ./classes { Classes, Term, class_of_input }
 import ./grounds { Grounds }
 
-part compaction, merging
+part compaction, explanation, merging
 
 // One operand with the decisive value gives a gate that value. The other value is neutral.
 pub table Join | decisive: Bool {
@@ -29,7 +29,8 @@ pub type Input { gate: Int }
 
 pub fn Input.wire<Fact: Owned>(self) -> Wire<Fact> { :gate(@gate) }
 
-type Logic<Fact: Owned> = input(at_end: Bool) | formula(Formula<Fact>)
+// A gate that has been explained holds a fixed wire, with its value and its grounds.
+type Logic<Fact: Owned> = input(at_end: Bool) | formula(Formula<Fact>) | explained(Wire<Fact>)
 
 // A link is one step in a chain of any length, such as one event's part in an `always`. It doesn't
 // cite a neutral first operand, or a witness would grow with the stream. A pair cites both.

@@ -57,6 +57,38 @@ test "a chain is explained by its earliest decisive link" {
   expect circuit.explain(head) == ['a', 'z']
 }
 
+test "wires that share a long chain are each explained, without going through it again" {
+  var circuit = Circuit<Char>.new(), tail = circuit.input(true), heads = List<Wire<Char>>()
+  answer = circuit.input(false)
+  for _ in 0..100_000 {
+    heads.push(tail.wire())
+    tail = circuit.extend(tail, :both, answer.wire()) else panic("the answer is unknown")
+  }
+
+  circuit.define(answer, fact(true, 'a'))
+  circuit.define(tail, fact(false, 'z'))
+  for head in heads { expect circuit.explain(head) == ['z'] }
+}
+
+test "a circuit goes on working once a part of it has been explained" {
+  var circuit = Circuit<Char>.new(), later = circuit.input(false)
+  sooner = circuit.input(false)
+  part = circuit.pair(:both, fact(true, 'a'), sooner.wire())
+  var whole = circuit.pair(:both, part, later.wire())
+  circuit.define(sooner, fact(true, 'b'))
+  expect circuit.explain(part) == ['a', 'b'] and circuit.value(whole) is none
+
+  if each(false, true) {
+    var compaction = Compaction<Char>.new(circuit)
+    compaction.move(edit whole)
+    compaction.move_input(edit later)
+    circuit = compaction.finish()
+  }
+
+  circuit.define(later, fact(true, 'c'))
+  expect circuit.explain(whole) == ['a', 'b', 'c']
+}
+
 test "compaction keeps only what's still unknown, and that goes on working" {
   var circuit = Circuit<Char>.new(), tail = circuit.input(true), head = tail.wire<Char>()
   for _ in 0..100_000 {

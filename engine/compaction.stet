@@ -78,6 +78,7 @@ fn Compaction.try_move(edit self, id: Int) -> Progress<Fact> {
 
   match @source.gates[id].logic {
     :input(at_end) => :done(@target.input(at_end))
+    :explained(wire) => :done(wire)
     :formula(formula) => {
       if @source.sole_operand(formula) is some(operand) { return @progress_of(operand) }
 
@@ -97,14 +98,4 @@ fn Compaction.try_move(edit self, id: Int) -> Progress<Fact> {
 fn Compaction.progress_of(self, wire: Wire<Fact>) -> Progress<Fact> {
   :gate(id) = wire else return :done(wire)
   if @moved[id] is some(moved) { :done(moved) } else { :needs(id) }
-}
-
-// Returns the facts that a wire's value rests on. Where either operand would do, it's the first.
-pub fn Circuit.explain<Fact: Owned + Copy>(take self, take wire: Wire<Fact>) -> List<Fact> {
-  require @value(wire) is not none
-
-  var compaction = Compaction<Fact>.new(self), moved = wire
-  compaction.move(edit moved)
-  :fixed(_, grounds) = moved else panic("a wire with a value comes out fixed")
-  grounds.facts()
 }

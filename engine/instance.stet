@@ -178,7 +178,7 @@ fn Instance.is_decided(self) -> Bool { @root is some(root) and @circuit.value(ro
 fn Instance.verdict(edit self, now: Moment, cause: [Evidence<Event>]) -> Verdict<Event> {
   root = @root.take() else panic("a verdict comes after the first event")
   is_satisfied = @circuit.value(root) else panic("the rule has a value")
-  var evidence = replace(edit @circuit, Circuit.new()).explain(root)
+  var evidence = @circuit.explain(root)
 
   // A window that the end of the stream cuts short never reaches its deadline.
   if cause is [:end_of_stream(_)] {
