@@ -11,6 +11,7 @@ import ../tests/samples {
   random_obligation, random_rule, random_word,
 }
 import ../tests/scripted { Note, has_letter }
+import ./evaluator { smallest_burst }
 import ./plan { plan_for }
 
 fn Instance.advance(edit self, to: Moment) -> Verdict<Event> {
@@ -20,6 +21,11 @@ fn Instance.advance(edit self, to: Moment) -> Verdict<Event> {
   }
 
   :undecided
+}
+
+fn Instance.compact(edit self) {
+  edit root = @root else panic("there has been an event")
+  @evaluator.compact(0, (edit compaction) => compaction.move(edit root))
 }
 
 // Runs an instance until it has a verdict, and checks it against the model after each call. Short
@@ -36,7 +42,9 @@ fn check_with_compactions(edit rng: Rng, rule: Rule<Char>, words: [Text]) -> Boo
 
     if rng.chance(0.3) {
       instance.compact()
-      if instance.circuit.compacted_size < instance.circuit.size() { has_merged = true }
+      if instance.evaluator.circuit.compacted_size < instance.evaluator.circuit.size() {
+        has_merged = true
+      }
     }
 
     history.now += random_gap(edit rng)
@@ -98,7 +106,7 @@ fn most_gates(rule: Rule<Char>, odds: [F64], event_count: Int) -> Int {
     at = Moment.epoch() + n * 1s
     expect instance.advance(at) is :undecided
     expect instance.observe(plan, at, random_word(edit rng, odds), meets) is :undecided
-    most = max(most, instance.circuit.size())
+    most = max(most, instance.evaluator.circuit.size())
   }
 
   most
@@ -169,8 +177,11 @@ fn expect_levels_off(rule: Rule<Int>, events: [List<Int>]) {
   var instance = Instance<List<Int>>.new(plan), early_peak = 0
   for n, event in events {
     expect instance.observe(plan, Moment.epoch(), event, is_listed) is :undecided
-    if n < events.size / 5 { early_peak = max(early_peak, instance.circuit.size()) }
-    expect instance.circuit.size() <= 2 * early_peak
+    if n < events.size / 5 {
+      early_peak = max(early_peak, instance.evaluator.circuit.size())
+    }
+
+    expect instance.evaluator.circuit.size() <= 2 * early_peak
   }
 }
 
@@ -208,7 +219,7 @@ test "a burst's gates are freed when it's answered" {
   var instance = Instance<Text>.new(plan)
   for _ in 0..5000 { _ = instance.observe(plan, Moment.epoch(), "a", meets) }
   expect instance.observe(plan, Moment.epoch(), "b", meets) is :undecided
-  expect instance.circuit.size() < 10 and instance.next_alarm() is none
+  expect instance.evaluator.circuit.size() < 10 and instance.next_alarm() is none
 }
 
 test "a burst's gates are freed when its windows close in silence" {
@@ -216,11 +227,11 @@ test "a burst's gates are freed when its windows close in silence" {
   var instance = Instance<Text>.new(plan)
   for _ in 0..5000 { _ = instance.observe(plan, Moment.epoch(), "a", meets) }
   expect instance.advance(Moment.epoch() + 6s) is :undecided
-  expect instance.circuit.size() < 10 and instance.next_alarm() is none
+  expect instance.evaluator.circuit.size() < 10 and instance.next_alarm() is none
 }
 
 // What a compaction has to go through.
-fn Instance.bulk(self) -> Int { @circuit.size() + @entry_count() }
+fn Instance.bulk(self) -> Int { @evaluator.circuit.size() + @evaluator.entry_count() }
 
 test "compactions cost no more than a multiple of what the events built, however full the windows" {
   set_time_limit(120s)
@@ -230,11 +241,11 @@ test "compactions cost no more than a multiple of what the events built, however
   var instance = Instance<Text>.new(plan), built = 0, compacted = 0
   for n in 0..4000 {
     at = Moment.epoch() + n * 1ms
-    (gates, bulk) = (instance.circuit.size(), instance.bulk())
+    (gates, bulk) = (instance.evaluator.circuit.size(), instance.bulk())
     expect instance.advance(at) is :undecided
     expect instance.observe(plan, at, random_word(edit rng, odds), meets) is :undecided
     built += max(1, instance.bulk() - bulk)
-    if instance.circuit.size() < gates { compacted += bulk }
+    if instance.evaluator.circuit.size() < gates { compacted += bulk }
   }
 
   expect compacted <= 20 * built
@@ -256,7 +267,7 @@ test "whatever the rule, a burst's gates are freed once it has left the windows"
     }
 
     expect instance.advance(second(60)) is :undecided
-    expect instance.circuit.size() < 1000
+    expect instance.evaluator.circuit.size() < 1000
   }
 }
 
@@ -269,8 +280,8 @@ test "small bursts don't keep setting off compactions of a large circuit" {
   for n in 0..50 {
     for _ in 0..smallest_burst { _ = instance.observe(plan, second(n), [99], is_listed) }
     expect instance.advance(second(n + 1)) is :undecided
-    if instance.most_entries == 0 { compacted += instance.circuit.size() }
+    if instance.evaluator.most_entries == 0 { compacted += instance.evaluator.circuit.size() }
   }
 
-  expect compacted <= 10 * instance.circuit.size()
+  expect compacted <= 10 * instance.evaluator.circuit.size()
 }
