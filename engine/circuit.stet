@@ -38,7 +38,12 @@ type Role = pair | link
 
 type Formula<Fact: Owned> { role: Role, join: Join, first: Wire<Fact>, second: Wire<Fact> }
 
-type Gate<Fact: Owned> { logic: Logic<Fact>, value: Bool? = none, last_reader: Int? = none }
+type Gate<Fact: Owned> {
+  logic: Logic<Fact>,
+  value: Bool? = none,
+  is_watched: Bool = false,
+  last_reader: Int? = none,
+}
 
 // The gates that read a gate form a linked list, so that a gate needs no allocation of its own.
 type Reader { gate: Int, previous: Int? }
@@ -47,6 +52,7 @@ pub type Circuit<Fact: Owned> {
   gates: List<Gate<Fact>> = [],
   readers: List<Reader> = [],
   settled_count: Int = 0,
+  news: List<Int> = [],                   // Watched gates that have got a value.
   last_grounds_id: Int = 0,               // Grounds outlive a compaction, so this does too.
   pub readonly compacted_size: Size = 0,  // How many gates the last compaction found to be needed.
 }
@@ -110,6 +116,16 @@ pub fn Circuit.extend(edit self, tail: Input, join: Join, wire: Wire<Fact>) -> I
   @connect(tail.gate, Formula { role: :link, join, first: wire, second: next.wire() })
   next
 }
+
+// Has `next_news` return this gate once it has a value.
+pub fn Circuit.watch(edit self, gate: Int) {
+  require @value(:gate(gate)) is none
+
+  @gates[gate].is_watched = true
+}
+
+// Returns a watched gate that has got its value. Each is returned once, in no particular order.
+pub fn Circuit.next_news(edit self) -> Int? { @news.pop() }
 
 // Gives every gate a value, on the assumption that no more events will come.
 pub fn Circuit.close(edit self) {
@@ -175,6 +191,7 @@ fn Circuit.settle(edit self, id: Int) -> Bool {
   value = combine(formula.join, @value(formula.first), @value(formula.second)) else return false
   @gates[id].value = value
   @settled_count += 1
+  if @gates[id].is_watched { @news.push(id) }
   true
 }
 

@@ -71,6 +71,15 @@ pub fn Compaction.move_input(edit self, edit input: Input) {
   input.gate = id
 }
 
+// Returns the gate's new number. It mustn't have a value yet.
+pub fn Compaction.move_watched(edit self, gate: Int) -> Int {
+  var wire = Wire<Fact>.gate(gate)
+  @move(edit wire)
+  :gate(id) = wire else panic("news is taken before a compaction")
+  @target.circuit.watch(id)
+  id
+}
+
 type Progress<Fact: Owned> = done(Wire<Fact>) | needs(operand: Int)
 
 fn Compaction.try_move(edit self, id: Int) -> Progress<Fact> {

@@ -7,21 +7,38 @@ import ./scripted { Note }
 // `history` is as it stood when the verdict was reported.
 pub fn expect_justified(verdict: Verdict<Note>, rule: Rule<Char>, key: Int, history: History) {
   (:satisfied(witness) | :violated(witness)) = verdict else panic("only a verdict has a witness")
-  case = Case { history, witness }
-  expect case.is_genuine(key) and case.shows(rule, 0, verdict is :satisfied(_))
+  Case { history, witness }.expect_shows(rule, key, 0, truth_of(verdict))
   expect witness.evidence.size <= most_evidence(rule) + 1
+}
 
-  // The verdict is dated at the instant that settled it, however late it was reported.
-  if not history.has_ended {
-    at = witness.decided_at
-    entries = history.entries.filter(entry => entry.at <= at)
-    expect History { entries, now: at + 1us }.truth(rule) == truth_of(verdict)
-    earlier = entries.filter(entry => entry.at < at)
-    expect earlier.is_empty() or History { entries: earlier, now: at }.truth(rule) == Truth.unknown
-  }
+// The same for a breach of the case that was opened at `position`, which it has to cite too.
+pub fn expect_breach_justified(
+  witness: Witness<Note>,
+  rule: Rule<Char>,
+  key: Int,
+  position: Int,
+  history: History,
+) {
+  case = Case { history, witness }
+  case.expect_shows(rule, key, position, :no)
+  expect case.cites_event(position) and witness.evidence.size <= most_evidence(rule) + 2
 }
 
 data Case { history: History, witness: Witness<Note> }
+
+fn Case.expect_shows(self, rule: Rule<Char>, key: Int, position: Int, truth: Truth) {
+  expect @is_genuine(key) and @shows(rule, position, truth == :yes)
+
+  // It's dated at the instant that settled it, however late it was reported.
+  if not @history.has_ended {
+    at = @witness.decided_at
+    entries = @history.entries.filter(entry => entry.at <= at)
+    expect History { entries, now: at + 1us }.truths(rule)[position] == truth
+    earlier = entries.filter(entry => entry.at < at)
+    expect earlier.size <= position
+      or History { entries: earlier, now: at }.truths(rule)[position] == Truth.unknown
+  }
+}
 
 fn Case.is_genuine(self, key: Int) -> Bool {
   times = @witness.evidence.map(item => item.at())

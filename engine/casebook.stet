@@ -1,0 +1,145 @@
+// One key's open cases for one of an audit's checks.
+//
+// The cases share an evaluator, and each watches one gate of its circuit. So a case costs nothing
+// while it waits, and nothing here holds it once it's settled.
+import ../verdicts { Evidence, Sighting, Witness }
+import ./circuit { Circuit, Compaction, Wire }
+import ./evaluator { Evaluator }
+import ./grounds { Grounds }
+import ./plan { Plan }
+import ./witness { witness_for }
+
+pub type Casebook<Event: Owned> { evaluator: Evaluator<Event>, open: OpenCases<Event> }
+
+// Each case's opening event, by the gate that it watches.
+type OpenCases<Event: Owned> = Map<Int, Frozen<Sighting<Event>>>
+
+// What became of the cases in one call. The breached ones are in no particular order.
+pub data Outcome<Event: Owned> {
+  opened: Size = 0,
+  kept: Size = 0,
+  breached: List<Breached<Event>> = [],
+}
+
+pub data Breached<Event: Owned> { opened_by: Frozen<Sighting<Event>>, witness: Witness<Event> }
+
+pub fn Casebook.new<Event: Owned, C: Owned>(plan: Plan<C>) -> Casebook<Event> {
+  Casebook { evaluator: Evaluator<Event>.new(plan), open: Map() }
+}
+
+pub fn Casebook.open_count(self) -> Size { @open.size }
+
+// They're in no particular order.
+pub fn Casebook.opening_events(self) -> List<Frozen<Sighting<Event>>> { @open.values() }
+
+// Every alarm before the event has to be handled first.
+pub fn Casebook.observe<Event: Owned, C: Owned>(
+  edit self,
+  plan: Plan<C>,
+  sighting: Frozen<Sighting<Event>>,
+  opens_case: Bool,
+  meets: fn(Event, C) -> Bool,
+) -> Outcome<Event> {
+  var outcome = Outcome<Event> {}
+  cause = Evidence<Event>.event(sighting)
+  if opens_case {
+    outcome.opened = 1
+    value = @evaluator.evaluate(plan.root, sighting, meets)
+
+    // This makes a breach cite its opening event, and gives an open case a gate of its own.
+    edit circuit = @evaluator.circuit
+    wire = circuit.pair(:either, :fixed(false, Grounds.citing(cause)), value)
+    if wire is :gate(gate) and circuit.value(wire) is none {
+      circuit.watch(gate)
+      add_case(edit @open, gate, sighting)
+    } else {
+      outcome.judge(edit circuit, wire, sighting, sighting.at, [cause])
+    }
+  } else {
+    @evaluator.pass_on(plan.root, sighting, meets)
+  }
+
+  outcome.collect(edit @evaluator.circuit, edit @open, sighting.at, [cause])
+  @tidy()
+  outcome
+}
+
+// `wake` has to be called once the clock is past this time.
+pub fn Casebook.next_alarm(self) -> Moment? { @evaluator.next_alarm() }
+
+// Handles everything that's due at the next alarm. Cases are judged after each window closes, or
+// they would cite deadlines that belong to other cases.
+pub fn Casebook.wake(edit self) -> Outcome<Event> {
+  alarm = @next_alarm() else panic("only a casebook with an alarm is woken")
+  var outcome = Outcome<Event> {}
+  @evaluator.wake(alarm, (edit circuit, deadline) => {
+    outcome.collect(edit circuit, edit @open, alarm, deadline.facts())
+    false
+  })
+
+  @tidy()
+  outcome
+}
+
+// Settles every case, for a stream that ends at `now`. The casebook mustn't be used again.
+pub fn Casebook.close(edit self, now: Moment) -> Outcome<Event> {
+  var outcome = Outcome<Event> {}
+  @evaluator.circuit.close()
+  outcome.collect(edit @evaluator.circuit, edit @open, now, [:end_of_stream(now)])
+  if not @open.is_empty() { panic("the end of the stream gives every gate a value") }
+  outcome
+}
+
+// Judges the cases whose gates have just got a value. `cause` is what has just happened.
+fn Outcome.collect(
+  edit self,
+  edit circuit: Circuit<Evidence<Event>>,
+  edit open: OpenCases<Event>,
+  now: Moment,
+  cause: [Evidence<Event>],
+) {
+  while circuit.next_news() is some(gate) {
+    opened_by = open.swap_remove(gate) else panic("only an open case's gate is watched")
+    @judge(edit circuit, :gate(gate), opened_by, now, cause)
+  }
+}
+
+fn Outcome.judge(
+  edit self,
+  edit circuit: Circuit<Evidence<Event>>,
+  wire: Wire<Evidence<Event>>,
+  opened_by: Frozen<Sighting<Event>>,
+  now: Moment,
+  cause: [Evidence<Event>],
+) {
+  is_kept = circuit.value(wire) else panic("a case is judged once it has a value")
+  if is_kept {
+    @kept += 1
+  } else {
+    @breached.push(Breached { opened_by, witness: witness_for(edit circuit, wire, now, cause) })
+  }
+}
+
+fn add_case<Event: Owned>(
+  edit open: OpenCases<Event>,
+  gate: Int,
+  take opened_by: Frozen<Sighting<Event>>,
+) {
+  if open.put(gate, opened_by) is not none { panic("each case has a gate of its own") }
+}
+
+fn Casebook.tidy(edit self) {
+  @evaluator.tidy(@open.size, (edit compaction) => move_cases(edit @open, edit compaction))
+}
+
+// The gates get new numbers. A new table also gives back the room that settled cases took.
+fn move_cases<Event: Owned>(
+  edit open: OpenCases<Event>,
+  edit compaction: Compaction<Evidence<Event>>,
+) {
+  cases = replace(edit open, Map()).into_list()
+  open.reserve(cases.size)
+  for (gate, opened_by) in take cases {
+    add_case(edit open, compaction.move_watched(gate), opened_by)
+  }
+}
