@@ -1,4 +1,5 @@
-// A monitor for tests, whose events are words with a key, and whose conditions are letters.
+// Monitors and audits for tests, whose events are words with a key, and conditions are letters.
+import ../audits { Audit, Check }
 import ../monitors { Monitor, Report }
 import ../rules { Rule }
 import ../verdicts { Evidence, Verdict }
@@ -7,11 +8,13 @@ import ./model { entries_of }
 pub data Note { key: Int, word: Text }
 
 pub type NoteMonitor = Monitor<Note, Char, Int>
+pub type NoteAudit = Audit<Note, Char, Int>
 
 pub fn has_letter(note: Note, letter: Char) -> Bool { note.word.chars.has(letter) }
 fn key_of(note: Note) -> Int { note.key }
 
 pub fn monitor_for(rule: Rule<Char>) -> NoteMonitor { Monitor.new(rule, has_letter, key_of) }
+pub fn audit_for(checks: [Check<Char>]) -> NoteAudit { Audit.new(checks, has_letter, key_of) }
 
 // Gives a key the events in a script such as "0a 3 5ab".
 pub fn play(edit monitor: NoteMonitor, key: Int, script: Str) -> List<Report<Note, Int>> {
@@ -34,7 +37,7 @@ pub fn describe(verdict: Verdict<Note>?) -> Text {
   "{name} at {witness.decided_at.seconds()}: {witness.evidence.map(describe_evidence).join(", ")}"
 }
 
-fn describe_evidence(item: Evidence<Note>) -> Text {
+pub fn describe_evidence(item: Evidence<Note>) -> Text {
   match item {
     :event(seen) => "{seen.at.seconds()}{seen.event.word}"
     :deadline(at, seen) => "deadline {at.seconds()} from {seen.at.seconds()}{seen.event.word}"

@@ -1,0 +1,128 @@
+import ./rules { always, any_of, eventually, holds, negate, since, until, within }
+import ./tests/model { entries_of, second }
+import ./tests/scripted { Note, NoteAudit, audit_for, describe_evidence }
+
+const ann = 1
+const bo = 2
+
+// r is a request, and a is an answer.
+fn reply() -> Check<Char> {
+  Check { name: "reply", trigger: 'r', rule: eventually(holds('a'), within(5s)) }
+}
+
+// Writes each breach as in "key 1, reply #0 at 5: 0r, deadline 5 from 0r", where # is a position.
+fn described(breaches: [Breach<Note, Int>]) -> List<Text> {
+  breaches.map(breach => {
+    case = "key {breach.key}, {breach.check} #{breach.opened_by.position}"
+    evidence = breach.witness.evidence.map(describe_evidence).join(", ")
+    "{case} at {breach.witness.decided_at.seconds()}: {evidence}"
+  })
+}
+
+// Gives a key the events in a script such as "0a 3 5ab".
+fn play(edit audit: NoteAudit, key: Int, script: Str) -> List<Text> {
+  entries_of(script).flat_map(entry => {
+    described(audit.observe(entry.at, Note { key, word: entry.word }))
+  })
+}
+
+test "every late answer is reported, with its own request and deadline" {
+  var audit = audit_for([reply()])
+  expect play(edit audit, ann, "0r 1r").is_empty()
+  expect play(edit audit, ann, "10r") == [
+    "key 1, reply #0 at 5: 0r, deadline 5 from 0r",
+    "key 1, reply #1 at 6: 1r, deadline 6 from 1r",
+  ]
+
+  expect play(edit audit, ann, "15a 20r").is_empty() and audit.advance(second(25)).is_empty()
+  breaches = audit.advance(second(26))
+  expect described(breaches) == ["key 1, reply #4 at 25: 20r, deadline 25 from 20r"]
+  expect breaches[0].opened_by.at == second(20) and breaches[0].opened_by.event.word == "r"
+  expect audit.counts("reply") == Counts { opened: 4, kept: 1, breached: 3, dropped: 0, open: 0 }
+}
+
+test "a breach names its check, and leaves the key's past for the other checks" {
+  // o is placed, p is paid, s is shipped and f is refunded.
+  var audit = audit_for([
+    Check { name: "paid in time", trigger: 'o', rule: eventually(holds('p'), within(60s)) },
+    Check { name: "ship paid", trigger: 's', rule: since(negate(holds('f')), holds('p')) },
+  ])
+
+  expect play(edit audit, 1, "0o").is_empty()
+  expect play(edit audit, 1, "70p") == ["key 1, paid in time #0 at 60: 0o, deadline 60 from 0o"]
+  expect play(edit audit, 1, "80s 90f").is_empty()
+  expect audit.counts("ship paid") == Counts { opened: 1, kept: 1 }
+  expect play(edit audit, 1, "100s") == ["key 1, ship paid #4 at 100: 90f, 100s"]
+}
+
+test "ties go by when keys started, then by position, and then by the order of the checks" {
+  ack = Check { name: "ack", trigger: 'r', rule: eventually(holds('k'), within(5s)) }
+  var audit = audit_for([reply(), ack])
+  for (key, script) in [(bo, "0a"), (ann, "1r"), (bo, "1r 1r")] {
+    expect play(edit audit, key, script).is_empty()
+  }
+
+  expect described(audit.advance(second(7))) == [
+    "key 2, reply #1 at 6: 1r, deadline 6 from 1r",
+    "key 2, ack #1 at 6: 1r, deadline 6 from 1r",
+    "key 2, reply #2 at 6: 1r, deadline 6 from 1r",
+    "key 2, ack #2 at 6: 1r, deadline 6 from 1r",
+    "key 1, reply #0 at 6: 1r, deadline 6 from 1r",
+    "key 1, ack #0 at 6: 1r, deadline 6 from 1r",
+  ]
+}
+
+test "one event can breach several cases, and a check with no trigger has a case at every event" {
+  // s is a start, t is a stop, f is a fault and d is an open door.
+  var audit = audit_for([
+    Check { name: "clean run", trigger: 's', rule: until(negate(holds('f')), holds('t')) },
+    Check { name: "door shut", rule: negate(holds('d')) },
+  ])
+
+  expect play(edit audit, 1, "0s 1s").is_empty()
+  expect play(edit audit, 1, "2fd") == [
+    "key 1, clean run #0 at 2: 0s, 2fd",
+    "key 1, clean run #1 at 2: 1s, 2fd",
+    "key 1, door shut #2 at 2: 2fd",
+  ]
+
+  expect play(edit audit, 1, "3s 4t").is_empty()
+  expect audit.counts("clean run") == Counts { opened: 3, kept: 1, breached: 2 }
+  expect audit.counts("door shut") == Counts { opened: 5, kept: 4, breached: 1 }
+}
+
+test "a breach cites its opening event, even where the rule doesn't" {
+  var audit = audit_for([
+    Check { name: "calm", trigger: 'r', rule: always(negate(holds('f'))) },
+    Check { name: "impossible", trigger: 'x', rule: any_of<Char>([]) },
+  ])
+
+  expect play(edit audit, 1, "0r 1x 2f")
+    == ["key 1, impossible #1 at 1: 1x", "key 1, calm #0 at 2: 0r, 2f"]
+}
+
+test "a backdated event or advance is refused, and changes nothing" {
+  var audit = audit_for([reply()])
+  _ = play(edit audit, ann, "10r")
+  expect play(edit audit, ann, "9ra") fails Backdated { at: second(9), now: second(10) }
+  expect audit.advance(second(10) - 1us) fails Backdated { .. }
+  expect audit.now == second(10) and audit.counts("reply") == Counts { opened: 1, open: 1 }
+}
+
+test "a repeated name is refused, and the error gives it" {
+  other = Check { ..reply(), name: "Reply" }
+  expect audit_for([reply(), reply()]) fails RepeatedName { name: "reply" }
+  expect audit_for([
+    other,
+    reply(),
+    Check { name: "reply", rule: holds('x') },
+    other,
+  ]) fails RepeatedName { name: "reply" }
+  expect "{RepeatedName { name: "reply" }}" == `more than one check is named "reply"`
+}
+
+test "there are counts only for the checks that were given, which may be none" {
+  expect audit_for([reply()]).counts("reply") == Counts {}
+  var audit = audit_for([])
+  expect play(edit audit, ann, "0r 9r").is_empty() and audit.counts("reply") is none
+}
