@@ -24,6 +24,8 @@ pub data Breach<Event: Owned, K: Owned> {
   witness: Witness<Event>,
 }
 
+pub data OpenCase<Event: Owned> { check: Text, opened_by: Frozen<Sighting<Event>> }
+
 // What has become of one check's cases, for all keys, including those that have been forgotten.
 pub data Counts {
   opened: Int = 0,
@@ -54,8 +56,8 @@ type PlannedCheck<Condition: Owned> { name: Text, trigger: Condition?, plan: Pla
 
 // One key's cases. Each check has its own casebook, so that no check can affect another.
 type Docket<Event: Owned> {
-  casebooks: List<Casebook<Event>>,
-  serial: Int,  // Serial numbers count the keys as they start.
+  casebooks: List<Casebook<Event>>,  // A key that has ended has none, and so ignores events.
+  serial: Int,                       // Serial numbers count the keys as they start.
   event_count: Int = 0,
   alarm: Moment? = none,  // The key's time in the audit's `alarms`.
 }
@@ -90,6 +92,26 @@ pub fn Audit.counts(self, name: Str) -> Counts? {
   @tallies[try @checks.find_where(check => check.name == name)]
 }
 
+// In the order that they started. A key is live from its first event until it's retired or closed.
+pub fn Audit.live_keys(self) -> List<K> {
+  var keys = @live.keys()
+  keys.sort_by_int(key => @live[key].serial)
+  keys
+}
+
+// By position, and then in the order of the checks. Returns none for a key that isn't live.
+pub fn Audit.open_cases(self, key: K) -> List<OpenCase<Event>>? {
+  var cases = List<OpenCase<Event>>()
+  for i, casebook in (try @live.get(key)).casebooks {
+    for opened_by in casebook.opening_events() {
+      cases.push(OpenCase { check: @checks[i].name, opened_by })
+    }
+  }
+
+  cases.sort_by_int(case => case.opened_by.position)
+  cases
+}
+
 // Advances the clock to `at`, and then gives the event to its key. Returns the new breaches for any
 // key, oldest first. Ties go by the order in which keys started, then the opening event's position,
 // and then the order of the checks. Events may share a time.
@@ -118,13 +140,52 @@ pub fn Audit.advance(edit self, to: Moment) -> List<Breach<Event, K>> fails Back
   breaches
 }
 
+// Forgets a key, and returns its open cases unjudged. They count as dropped. Returns none for a key
+// that isn't live. Another event for the key would start it afresh.
+pub fn Audit.retire(edit self, key: K) -> List<OpenCase<Event>>? {
+  cases = try @open_cases(key)
+  @forget(key)
+  cases
+}
+
+// Says that a key has had its last event. It settles the key's open cases, returns the breaches and
+// forgets the key. An `eventually` or `until` that's still waiting is false, and an unbroken
+// `always` is true. Returns none for a key that isn't live.
+pub fn Audit.close(edit self, key: K) -> List<Breach<Event, K>>? {
+  if not @live.has(key) { return none }
+
+  breaches = @end(key)
+  @forget(key)
+  breaches
+}
+
+// Says that the whole stream has ended, and settles every open case as `close` would. The keys stay
+// live, and ignore further events. If the stream was only cut off, don't call this, since those
+// cases really are open.
+pub fn Audit.finish(edit self) -> List<Breach<Event, K>> {
+  var breaches = List<Breach<Event, K>>()
+  for key in @live_keys() { breaches.append(@end(key)) }
+  breaches
+}
+
+fn Audit.end(edit self, key: K) -> List<Breach<Event, K>> {
+  @step(key, :end(@now else panic("a live key has had an event")))
+}
+
+// Any cases that are still open are dropped.
+fn Audit.forget(edit self, key: K) {
+  docket = @live.swap_remove(key) else panic("only a live key is forgotten")
+  if docket.alarm is some(at) { _ = @alarms.remove((at, docket.serial)) }
+  for i, casebook in docket.casebooks { @tallies[i].drop(casebook.open_count()) }
+}
+
 fn Audit.start(edit self, key: K) {
   casebooks = @checks.map(check => Casebook<Event>.new(check.plan))
   @live[key] = Docket { casebooks, serial: @next_serial }
   @next_serial += 1
 }
 
-type Step<Event: Owned> = alarm | event(Frozen<Sighting<Event>>)
+type Step<Event: Owned> = alarm | event(Frozen<Sighting<Event>>) | end(Moment)
 
 // Moves a live key's cases on, and sets its next alarm.
 fn Audit.step(edit self, key: K, step: Step<Event>) -> List<Breach<Event, K>> {
@@ -163,6 +224,7 @@ fn Docket.step<Event: Owned, C: Owned, K: Owned + Copy>(
 
         casebook.observe(check.plan, sighting, opens_case, meets)
       }
+      :end(now) => casebook.close(now)
     }
 
     tallies[i].add(outcome)
@@ -177,6 +239,7 @@ fn Docket.step<Event: Owned, C: Owned, K: Owned + Copy>(
   }
 
   if step is :event(_) { @event_count += 1 }
+  if step is :end(_) { @casebooks = [] }
   @alarm = @next_alarm()
   breaches.sort_by_int(breach => breach.opened_by.position)
   breaches
@@ -193,4 +256,9 @@ fn Counts.add<Event: Owned>(edit self, outcome: Outcome<Event>) {
   @kept += outcome.kept
   @breached += outcome.breached.size
   @open += outcome.opened - outcome.kept - outcome.breached.size
+}
+
+fn Counts.drop(edit self, count: Size) {
+  @dropped += count
+  @open -= count
 }

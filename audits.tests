@@ -10,6 +10,10 @@ fn reply() -> Check<Char> {
   Check { name: "reply", trigger: 'r', rule: eventually(holds('a'), within(5s)) }
 }
 
+fn answered() -> Check<Char> {
+  Check { name: "answered", trigger: 'r', rule: eventually(holds('a')) }
+}
+
 // Writes each breach as in "key 1, reply #0 at 5: 0r, deadline 5 from 0r", where # is a position.
 fn described(breaches: [Breach<Note, Int>]) -> List<Text> {
   breaches.map(breach => {
@@ -17,6 +21,11 @@ fn described(breaches: [Breach<Note, Int>]) -> List<Text> {
     evidence = breach.witness.evidence.map(describe_evidence).join(", ")
     "{case} at {breach.witness.decided_at.seconds()}: {evidence}"
   })
+}
+
+fn listed(cases: List<OpenCase<Note>>?) -> Text {
+  known = cases else return "not live"
+  known.map(case => "{case.check} #{case.opened_by.position}").join(", ")
 }
 
 // Gives a key the events in a script such as "0a 3 5ab".
@@ -125,4 +134,60 @@ test "there are counts only for the checks that were given, which may be none" {
   expect audit_for([reply()]).counts("reply") == Counts {}
   var audit = audit_for([])
   expect play(edit audit, ann, "0r 9r").is_empty() and audit.counts("reply") is none
+}
+
+test "keys are listed in the order that they started, and open cases in the order of ties" {
+  var audit = audit_for([reply(), answered()])
+  for key in [7, 3, 5, 4] { _ = play(edit audit, key, "0x") }
+  _ = audit.retire(7)
+  _ = play(edit audit, 7, "1r 2x 3r 4r 7x")
+  expect audit.live_keys() == [3, 5, 4, 7]
+  expect listed(audit.open_cases(7)) == "answered #0, reply #2, answered #2, reply #3, answered #3"
+  expect listed(audit.open_cases(3)) == "" and listed(audit.open_cases(9)) == "not live"
+}
+
+test "closing a key settles its open cases, and forgets it" {
+  var audit = audit_for([answered()])
+  expect play(edit audit, ann, "0r 1r 2r").is_empty()
+  expect listed(audit.open_cases(ann)) == "answered #0, answered #1, answered #2"
+  expect described(audit.close(ann) else panic("Ann is live")) == [
+    "key 1, answered #0 at 2: 0r, end 2",
+    "key 1, answered #1 at 2: 1r, end 2",
+    "key 1, answered #2 at 2: 2r, end 2",
+  ]
+
+  expect audit.live_keys().is_empty() and audit.close(ann) is none and audit.retire(ann) is none
+  expect audit.counts("answered") == Counts { opened: 3, breached: 3 }
+}
+
+test "retiring a key drops its open cases, and its next event starts it afresh" {
+  var audit = audit_for([answered()])
+  expect play(edit audit, ann, "0r 1r 2r").is_empty()
+  expect listed(audit.retire(ann)) == "answered #0, answered #1, answered #2"
+  expect audit.live_keys().is_empty() and audit.close(ann) is none and audit.retire(ann) is none
+  expect audit.counts("answered") == Counts { opened: 3, dropped: 3 }
+
+  expect play(edit audit, ann, "3r").is_empty() and listed(audit.open_cases(ann)) == "answered #0"
+}
+
+test "a key that's closed or retired leaves no deadline behind" {
+  var audit = audit_for([reply()])
+  for key in [ann, bo] { _ = play(edit audit, key, "0r") }
+  expect audit.close(ann) is some([_]) and audit.retire(bo) is some([_])
+  expect audit.alarms.is_empty() and audit.advance(second(99)).is_empty()
+}
+
+test "finishing settles every case, and then only new keys open any" {
+  var audit = audit_for([reply()])
+  expect audit.finish().is_empty() and play(edit audit, ann, "10r").is_empty()
+  expect play(edit audit, ann, "9r") fails Backdated { .. }
+  expect audit.counts("reply")?.opened == 1
+  expect described(audit.finish()) == ["key 1, reply #0 at 10: 10r, end 10"]
+
+  expect play(edit audit, ann, "11a 12r").is_empty() and play(edit audit, bo, "13r").is_empty()
+  expect described(audit.advance(second(30)))
+    == ["key 2, reply #0 at 18: 13r, deadline 18 from 13r"]
+  expect audit.finish().is_empty() and audit.counts("reply") == Counts { opened: 2, breached: 2 }
+  expect audit.live_keys() == [ann, bo] and listed(audit.open_cases(ann)) == ""
+  expect audit.close(ann) is some([]) and audit.retire(bo) is some([])
 }
