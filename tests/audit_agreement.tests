@@ -1,0 +1,215 @@
+// Runs an audit with several keys and checks through random calls, beside a slow model of its
+// cases.
+import random { Rng }
+
+import ../audits { Breach, Check, Counts, OpenCase }
+import ../monitors { Backdated }
+import ./justification { expect_breach_justified }
+import ./model { Entry, History }
+import ./samples { meets, random_gap, random_lasting_rule, random_odds, random_word }
+import ./scripted { Note, NoteAudit, audit_for }
+
+const key_count = 3
+
+type Call = observe(Moment, Note) | advance(Moment) | close(Int) | retire(Int) | finish
+
+// `check` is a position in the list of checks.
+data Case { key: Int, position: Int, check: Int }
+
+// A live key. Its open cases are in the order that they were opened.
+data Known { key: Int, entries: List<Entry> = [], open: List<Case> = [], has_ended: Bool = false }
+
+type Trial {
+  checks: List<Check<Char>>,
+  audit: NoteAudit,
+  now: Moment = Moment.epoch(),
+  keys: List<Known> = [],  // In the order that they started.
+  counts: List<Counts>,
+}
+
+fn random_checks(edit rng: Rng) -> List<Check<Char>> {
+  List.filled_by(rng.between(1, 3), n => {
+    trigger: Char? = if rng.chance(0.25) { none } else { ['a', 'b', 'd'][rng.below(3)] }
+    Check { name: "check {n}", trigger, rule: random_lasting_rule(edit rng) }
+  })
+}
+
+fn random_calls(edit rng: Rng, count: Size) -> List<Call> {
+  odds = random_odds(edit rng)
+  var now = Moment.epoch()
+  List.filled_by(count, _ => {
+    key = if rng.chance(0.4) { 0 } else { rng.below(key_count) }
+    note = Note { key, word: random_word(edit rng, odds) }
+    kind = rng.below(40)
+    if kind >= 4 { now += random_gap(edit rng) }
+    match kind {
+      0 => Call.retire(key)
+      1 => Call.close(key)
+      2 => Call.observe(now - 1us, note)
+      3 => if rng.chance(0.3) { Call.finish } else { Call.advance(now - 1us) }
+      4..=8 => Call.advance(now)
+      else => Call.observe(now, note)
+    }
+  })
+}
+
+fn started_audit(checks: [Check<Char>]) -> NoteAudit {
+  var audit = audit_for(checks)
+  _ = audit.advance(Moment.epoch())
+  audit
+}
+
+fn breaches_from(edit audit: NoteAudit, call: Call) -> List<Breach<Note, Int>> {
+  match call {
+    :observe(at, note) => audit.observe(at, note) catch _ { [] }
+    :advance(to) => audit.advance(to) catch _ { [] }
+    :close(key) => audit.close(key) else []
+    :retire(key) => {
+      _ = audit.retire(key)
+      []
+    }
+    :finish => audit.finish()
+  }
+}
+
+test "breaches, open cases and counts agree with the model after every call" (seed: Int) {
+  var rng = random.new(seed)
+  for _ in 0..3 {
+    checks = random_checks(edit rng)
+    counts = List.filled(checks.size, Counts {})
+    var trial = Trial { checks, audit: started_audit(checks), counts }
+    for call in random_calls(edit rng, rng.between(0, 60)) + [Call.finish] {
+      trial.make(call)
+      trial.check_state()
+    }
+  }
+}
+
+test "a check's breaches and counts are the same as if it were alone" (seed: Int) {
+  var rng = random.new(seed)
+  checks = random_checks(edit rng)
+  var audit = started_audit(checks), alone = checks.map(check => started_audit([check]))
+  for call in random_calls(edit rng, 200) + [Call.finish] {
+    breaches = breaches_from(edit audit, call)
+    for i, check in checks {
+      expect breaches.filter(breach => breach.check == check.name)
+        == breaches_from(edit alone[i], call)
+      expect audit.counts(check.name) == alone[i].counts(check.name)
+    }
+  }
+}
+
+test "a key's breaches are the same as if the other keys' events were silence" (seed: Int) {
+  var rng = random.new(seed)
+  checks = random_checks(edit rng)
+  var audit = started_audit(checks), alone = started_audit(checks)
+  for call in random_calls(edit rng, 200) + [Call.finish] {
+    own_call = if call is :observe(at, note) and note.key != 0 { Call.advance(at) } else { call }
+    expect breaches_from(edit audit, call).filter(breach => breach.key == 0)
+      == breaches_from(edit alone, own_call)
+  }
+}
+
+fn Trial.make(edit self, call: Call) {
+  match call {
+    :observe(at, note) if at < @now => expect @audit.observe(at, note) fails Backdated { .. }
+    :advance(to) if to < @now => expect @audit.advance(to) fails Backdated { .. }
+    :observe(at, note) => {
+      @now = at
+      @add_event(note)
+      @settle(@audit.observe(at, note))
+    }
+    :advance(to) => {
+      @now = to
+      @settle(@audit.advance(to))
+    }
+    :close(key) => if @place_of(key) is some(place) {
+      @keys[place].has_ended = true
+      @settle(@audit.close(key) else panic("the key is live"))
+      _ = @keys.remove(place)
+    } else {
+      expect @audit.close(key) is none
+    }
+    :retire(key) => {
+      retired = @audit.retire(key)
+      @check_listing(key, retired)
+      place = @place_of(key) else return
+      for case in @keys.remove(place).open { @counts[case.check].dropped += 1 }
+    }
+    :finish => {
+      for edit known in @keys { known.has_ended = true }
+      @settle(@audit.finish())
+    }
+  }
+}
+
+fn Trial.place_of(self, key: Int) -> Int? { @keys.find_where(known => known.key == key) }
+
+fn Trial.add_event(edit self, note: Note) {
+  if @place_of(note.key) is none { @keys.push(Known { key: note.key }) }
+  place = @place_of(note.key) else panic("the key has started")
+  edit known = @keys[place]
+  if known.has_ended { return }
+
+  for i, check in @checks {
+    if check.trigger is some(letter) and not meets(note.word, letter) { continue }
+    known.open.push(Case { key: note.key, position: known.entries.size, check: i })
+    @counts[i].opened += 1
+  }
+
+  known.entries.push(Entry { at: @now, word: note.word })
+}
+
+// Settles the cases that the model now can. The false ones have to be just those that were
+// reported.
+fn Trial.settle(edit self, take breaches: List<Breach<Note, Int>>) {
+  var expected = List<(Moment, Case)>()
+  for edit known in @keys {
+    history = History { entries: known.entries, now: @now, has_ended: known.has_ended }
+    truths = @checks.map(check => history.truths(check.rule))
+    for case in replace(edit known.open, []) {
+      match truths[case.check][case.position] {
+        :unknown => known.open.push(case)
+        :yes => @counts[case.check].kept += 1
+        :no => {
+          @counts[case.check].breached += 1
+          breach = breaches.first_where(each => case_of(each, @checks) == case)
+            else panic("{case} wasn't reported")
+          entry = known.entries[case.position]
+          expect breach.opened_by.at == entry.at and breach.opened_by.event.word == entry.word
+          rule = @checks[case.check].rule
+          expect_breach_justified(breach.witness, rule, case.key, case.position, history)
+          expected.push((breach.witness.decided_at, case))
+        }
+      }
+    }
+  }
+
+  // They were gathered in the order of ties, and the sort is stable.
+  expected.sort_by(((at, _)) => at)
+  expect breaches.map(breach => (breach.witness.decided_at, case_of(breach, @checks))) == expected
+}
+
+fn case_of(breach: Breach<Note, Int>, checks: [Check<Char>]) -> Case {
+  check = checks.find_where(each => each.name == breach.check) else panic("no check has that name")
+  Case { key: breach.key, position: breach.opened_by.position, check }
+}
+
+fn Trial.check_state(self) {
+  expect @audit.now == @now and @audit.live_keys() == @keys.map(known => known.key)
+  for key in 0..key_count { @check_listing(key, @audit.open_cases(key)) }
+  for i, check in @checks {
+    open = @keys.sum(known => known.open.count(case => case.check == i))
+    expect @audit.counts(check.name) == Counts { ..@counts[i], open }
+  }
+}
+
+fn Trial.check_listing(self, key: Int, listing: List<OpenCase<Note>>?) {
+  expect (listing is none) == (@place_of(key) is none)
+  cases = listing else return
+  known = @keys[@place_of(key) else never]
+  expect cases.map(case => (case.check, case.opened_by.position, case.opened_by.at))
+    == known.open.map(
+      case => (@checks[case.check].name, case.position, known.entries[case.position].at)
+    )
+}
