@@ -1,10 +1,11 @@
 import random { Rng }
 
-import ../rules { Rule }
+import ../rules { Rule, all_of, any_of, eventually, holds }
 import ../tests/justification { expect_breach_justified }
-import ../tests/model { Entry, History, Truth }
+import ../tests/model { Entry, History, Truth, second }
 import ../tests/samples {
-  random_answers, random_gap, random_lasting_rule, random_odds, random_repeating_rule, random_word,
+  meets, random_answers, random_gap, random_lasting_rule, random_obligation, random_odds,
+  random_repeating_rule, random_rule, random_word,
 }
 import ../tests/scripted { Note, has_letter }
 import ./plan { plan_for }
@@ -80,5 +81,56 @@ test "a breach is of its own case, even where obligations are merged" (seed: Int
     }
 
     check_with_compactions(edit rng, rule, words)
+  }
+}
+
+// Opens a case at an event, and returns how many gates there then are.
+fn open_at(edit casebook: Casebook<Text>, plan: Plan<Char>, n: Int, word: Str) -> Int {
+  while casebook.next_alarm() is some(alarm) and alarm < second(n) { _ = casebook.wake() }
+  _ = casebook.observe(
+    plan,
+    Frozen.of(Sighting<Text> { position: n, at: second(n), event: word }),
+    true,
+    meets,
+  )
+  casebook.evaluator.circuit.size()
+}
+
+// No event has w, so a case stays open for good unless a k keeps it.
+fn open_until_k(take rule: Rule<Char>) -> Rule<Char> {
+  never_known = eventually(holds('w'))
+  any_of([
+    all_of([any_of([rule, never_known]), never_known]),
+    all_of([holds('n'), eventually(holds('k'))]),
+  ])
+}
+
+test "whatever the rule, settled cases leave no gates behind an old one" {
+  set_time_limit(120s)
+  var rng = random.new(each(0..50))
+  for rule in [random_lasting_rule(edit rng), random_rule(edit rng, 1, random_obligation)] {
+    plan = plan_for(open_until_k(rule))
+    odds = random_odds(edit rng)
+    var casebook = Casebook<Text>.new(plan)
+    for n in 0..2000 {
+      word = random_word(edit rng, odds) + if n == 0 { "" } else if n % 3 == 0 { "nk" } else { "n" }
+      expect open_at(edit casebook, plan, n, word) < 1500 and 1 <= casebook.open_count() <= 3
+    }
+  }
+}
+
+test "whatever the rule, gates are linear in open cases, and are freed when those settle" {
+  set_time_limit(120s)
+  var rng = random.new(each(0..30))
+  for rule in [random_lasting_rule(edit rng), random_rule(edit rng, 1, random_obligation)] {
+    plan = plan_for(open_until_k(rule))
+    odds = random_odds(edit rng)
+    var casebook = Casebook<Text>.new(plan)
+    for n in 0..2000 {
+      expect open_at(edit casebook, plan, n, random_word(edit rng, odds) + "n") < 1000 + 100 * n
+    }
+
+    expect casebook.open_count() == 2000
+    expect open_at(edit casebook, plan, 2000, "nk") < 1500 and casebook.open_count() == 0
   }
 }
