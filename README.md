@@ -2,6 +2,7 @@
 
 A Stet package that checks timed rules over a stream of events. For each key, such as an order or a
 robot, it answers satisfied, violated or undecided, and cites the events and deadlines that show why.
+A monitor gives each key one verdict. To hear of every breach, by name, use an [audit](#audits).
 
 Add it to your program with `stet add PATH/TO/THIS/FOLDER acme/monitors`, with any scope in place of
 `acme`. It uses no ports and never reads a clock: you give it each time.
@@ -59,7 +60,7 @@ The last five can take a window as their last argument: `within(5s)`, `between(1
 `at_least(1s)`. It says how far from this event to look for `r` or `goal`, and includes both ends.
 Any rule can go inside any other.
 
-## Calls
+## A monitor's calls
 
 | Call | What it does |
 |-|-|
@@ -81,6 +82,77 @@ as a satisfied `always` does, it doesn't cite each of them. A search that fails 
 and the break, deadline or end of the stream that stopped it, if any. One that succeeds cites only
 what it found, and not where its window began or the events at which its `hold` was true.
 
+## Audits
+
+Choose a monitor when one verdict for each key is enough, as when the first violation stops a robot.
+Choose an audit when a key goes on after a breach and you want every one, when you need to know which
+of several rules broke, or when you want to count how often each was kept.
+
+```stet
+import acme/monitors/audits { Audit, Check }
+import acme/monitors/rules { eventually, holds, within }
+
+type Kind = request | answer
+
+data Message { client: Text, kind: Kind }
+
+fn is_kind(message: Message, kind: Kind) -> Bool { message.kind == kind }
+fn client_of(message: Message) -> Text { message.client }
+
+fn main() {
+  rule = eventually(holds(Kind.answer), within(5s))
+  reply = Check { name: "reply", trigger: Kind.request, rule }
+  var audit = Audit.new([reply], is_kind, client_of)
+
+  start = Moment.epoch()
+  var breaches = audit.observe(start, Message { client: "ann", kind: :request })
+  breaches += audit.observe(start + 1s, Message { client: "ann", kind: :request })
+  breaches += audit.observe(start + 10s, Message { client: "ann", kind: :request })
+  breaches += audit.observe(start + 12s, Message { client: "ann", kind: :answer })
+  breaches += audit.finish()
+
+  for breach in breaches {
+    (asked, due) = (breach.opened_by.at - start, breach.witness.decided_at - start)
+    Console.print("{breach.check}: {breach.key} asked at {asked}, and had no answer by {due}")
+  }
+
+  if audit.counts("reply") is some(counts) {
+    Console.print("{counts.kept} of {counts.opened} answered in time")
+  }
+}
+```
+
+It prints this, and is also in demo/audit.stet:
+
+```text
+reply: ann asked at 0s, and had no answer by 5s
+reply: ann asked at 1s, and had no answer by 6s
+1 of 3 answered in time
+```
+
+A check has a name, a rule, and a trigger, which is a condition. Leave the trigger out to check every
+event. Each event that meets it opens a case, which asks whether the rule is true at that event, given
+the key's whole history. So a check's rule needs no `always` around it. A case is open until it's
+kept or breached, and a breach ends only its own case. `Audit.new` fails with `RepeatedName` if two
+checks have the same name.
+
+| Call | What it does |
+|-|-|
+| `observe(at, event)`, `advance(to)` | Move the clock as a monitor's do, or fail with `Backdated`. They return the new breaches, for any key. |
+| `counts(name)` | Returns how many of a check's cases were `opened`, `kept`, `breached` and `dropped`, and how many are `open`, or none for an unknown name. It covers forgotten keys too. |
+| `live_keys()` | Lists the keys that have had an event, and haven't been retired or closed since, in the order that they started. |
+| `open_cases(key)` | Lists a key's open cases, each with its `check` and the event that it was `opened_by`. |
+| `close(key)` | Settles a key's open cases as a monitor's `close` would, returns the breaches, and forgets the key. |
+| `retire(key)` | Forgets a key, and returns its open cases unjudged. They count as dropped. |
+| `finish()` | Settles every open case as `close` would, and returns the breaches. The keys stay live, and ignore further events. |
+
+`open_cases`, `close` and `retire` return none for a key that isn't live. An audit never forgets a key
+unasked, so close or retire each one once it has had its last event.
+
+A breach has its `key`, its `check`'s name, the event that it was `opened_by`, and a `witness`, which
+always cites that event. Breaches come oldest first. Ties go by the order in which keys started, then
+the opening event's position, and then the order of the checks. Open cases are listed in that order.
+
 ## Costs
 
 An event's cost, averaged over the stream, depends on the rule and not on how much its windows hold.
@@ -100,6 +172,12 @@ within(1s)))` over ten kinds of request in random order, 50 to a window, grows b
 event until they're answered. It also happens when events meet ever new mixes of an `all_of` that's
 inside an `any_of` with another open obligation. To bound such a rule, give its innermost
 obligations deadlines.
+
+In an audit, an event's cost, averaged over the stream, depends on the checks and on the cases that it
+settles, and not on how many are open. The same machine took 2 to 6 µs an event, with 20 or 50,000
+cases open. Each open case takes about 1 KB, since cases aren't merged, and a settled one takes
+nothing. But an opening event counts as inside its rule's windows until they close, even if its case
+is settled sooner. Each check keeps its own copy of what it needs of a key's past.
 
 ## What's proved
 
