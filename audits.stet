@@ -5,7 +5,7 @@ pub module
 
 import sorted { SortedMap }
 
-import ./engine/casebook { Casebook, Outcome }
+import ./engine/casebook { Breached, Casebook, Outcome }
 import ./engine/future { earlier }
 import ./engine/plan { Plan, plan_for }
 import ./monitors { Backdated }
@@ -51,6 +51,14 @@ pub type Audit<Event: Owned, Condition: Owned + Copy, K: Key + Owned + Copy> {
   alarms: SortedMap<(Moment, Int), K>,  // At most one for each key, by time and serial number.
   next_serial: Int,
 }
+  claim @tallies.size == @checks.size and has_distinct_names(@checks)
+  claim every _, docket in @live { docket.casebooks.size <= @checks.size }
+
+  // Every case is accounted for, and those that are counted as open are the ones that keys hold.
+  claim every counts in @tallies { counts.is_balanced() }
+  claim every i in 0..@tallies.size {
+    @tallies[i].open == @live.values().sum(docket => docket.open_count(i))
+  }
 
 type PlannedCheck<Condition: Owned> { name: Text, trigger: Condition?, plan: Plan<Condition> }
 
@@ -68,8 +76,24 @@ pub fn Audit.new(
   take meets: fn(Event, Condition) -> Bool,
   take key_of: fn(Event) -> K,
 ) -> Audit<Event, Condition, K> fails RepeatedName {
+  claim succeeds == every i in 0..checks.size {
+    every j in 0..i { checks[i].name != checks[j].name }
+  }
+
+  claim if succeeds {
+    result.live.is_empty() and every counts in result.tallies { counts == Counts {} }
+  }
+
   var names = Set<Text>()
-  for check in checks {
+  for at, check in checks {
+    invariant every name: Text {
+      names.has(name) == any j in 0..at { checks[j].name == name }
+    }
+
+    invariant every i in 0..at {
+      every j in 0..i { checks[i].name != checks[j].name }
+    }
+
     if not names.add(check.name) { fail RepeatedName { name: check.name } }
   }
 
@@ -89,11 +113,15 @@ pub fn Audit.new(
 
 // Returns none if no check has that name.
 pub fn Audit.counts(self, name: Str) -> Counts? {
+  claim every i, check in @checks { check.name != name or result == @tallies[i] }
+
   @tallies[try @checks.find_where(check => check.name == name)]
 }
 
 // In the order that they started. A key is live from its first event until it's retired or closed.
 pub fn Audit.live_keys(self) -> List<K> {
+  claim every key: K { result.has(key) == @live.has(key) }
+
   var keys = @live.keys()
   keys.sort_by_int(key => @live[key].serial)
   keys
@@ -101,6 +129,8 @@ pub fn Audit.live_keys(self) -> List<K> {
 
 // By position, and then in the order of the checks. Returns none for a key that isn't live.
 pub fn Audit.open_cases(self, key: K) -> List<OpenCase<Event>>? {
+  claim (result is none) == not @live.has(key)
+
   var cases = List<OpenCase<Event>>()
   for i, casebook in (try @live.get(key)).casebooks {
     for opened_by in casebook.opening_events() {
@@ -117,6 +147,13 @@ pub fn Audit.open_cases(self, key: K) -> List<OpenCase<Event>>? {
 // and then the order of the checks. Events may share a time.
 pub fn Audit.observe(edit self, at: Moment, take event: Event) -> List<Breach<Event, K>>
     fails Backdated {
+  claim fails == (old @now is some(now) and at < now)
+  claim if succeeds {
+    @now == at and @has_counted(result, old self)
+  } else {
+    identical(self, old self)
+  }
+
   var breaches = @advance(at)
   key = @key_of(event)
   if not @live.has(key) { @start(key) }
@@ -128,11 +165,20 @@ pub fn Audit.observe(edit self, at: Moment, take event: Event) -> List<Breach<Ev
 // Says that every event before `to` has been observed. Returns the breaches that follow from the
 // deadlines before `to`, in the same order as `observe`. One at exactly `to` can still be met.
 pub fn Audit.advance(edit self, to: Moment) -> List<Breach<Event, K>> fails Backdated {
+  claim fails == (old @now is some(now) and to < now)
+  claim if succeeds {
+    @now == to and @has_counted(result, old self)
+  } else {
+    identical(self, old self)
+  }
+
   if @now is some(now) and to < now { fail Backdated { at: to, now } }
 
   @now = to
   var breaches = List<Breach<Event, K>>()
   while @alarms.first() is some(alarm) and alarm.key.0 < to {
+    invariant @now == to and @has_counted(breaches, old self)
+
     key = copy alarm.value
     breaches.append(@step(key, :alarm))
   }
@@ -143,6 +189,10 @@ pub fn Audit.advance(edit self, to: Moment) -> List<Breach<Event, K>> fails Back
 // Forgets a key, and returns its open cases unjudged. They count as dropped. Returns none for a key
 // that isn't live. Another event for the key would start it afresh.
 pub fn Audit.retire(edit self, key: K) -> List<OpenCase<Event>>? {
+  claim (result is not none) == (old @live).has(key)
+  claim if result is none { identical(self, old self) }
+  claim not @live.has(key) and @differs_only_at(key, old self) and @has_counted([], old self)
+
   cases = try @open_cases(key)
   @forget(key)
   cases
@@ -152,6 +202,15 @@ pub fn Audit.retire(edit self, key: K) -> List<OpenCase<Event>>? {
 // forgets the key. An `eventually` or `until` that's still waiting is false, and an unbroken
 // `always` is true. Returns none for a key that isn't live.
 pub fn Audit.close(edit self, key: K) -> List<Breach<Event, K>>? {
+  claim (result is not none) == (old @live).has(key)
+  claim if result is some(breaches) {
+    @has_counted(breaches, old self)
+  } else {
+    identical(self, old self)
+  }
+
+  claim not @live.has(key) and @differs_only_at(key, old self)
+
   if not @live.has(key) { return none }
 
   breaches = @end(key)
@@ -163,8 +222,20 @@ pub fn Audit.close(edit self, key: K) -> List<Breach<Event, K>>? {
 // live, and ignore further events. If the stream was only cut off, don't call this, since those
 // cases really are open.
 pub fn Audit.finish(edit self) -> List<Breach<Event, K>> {
+  claim @has_counted(result, old self) and @now == old @now
+  claim every key: K { @live.has(key) == (old @live).has(key) }
+  claim every _, docket in @live { docket.casebooks.is_empty() }
+
+  keys = @live_keys()
   var breaches = List<Breach<Event, K>>()
-  for key in @live_keys() { breaches.append(@end(key)) }
+  for at, key in keys {
+    invariant @has_counted(breaches, old self) and @now == old @now
+    invariant every other: K { @live.has(other) == (old @live).has(other) }
+    invariant every other in keys[..at] { @live[other].casebooks.is_empty() }
+
+    breaches.append(@end(key))
+  }
+
   breaches
 }
 
@@ -174,12 +245,17 @@ fn Audit.end(edit self, key: K) -> List<Breach<Event, K>> {
 
 // Any cases that are still open are dropped.
 fn Audit.forget(edit self, key: K) {
+  claim not @live.has(key) and @differs_only_at(key, old self) and @has_counted([], old self)
+
   docket = @live.swap_remove(key) else panic("only a live key is forgotten")
   if docket.alarm is some(at) { _ = @alarms.remove((at, docket.serial)) }
-  for i, casebook in docket.casebooks { @tallies[i].drop(casebook.open_count()) }
+  docket.drop(edit @tallies)
 }
 
 fn Audit.start(edit self, key: K) {
+  proved require not @live.has(key)
+  claim @live.has(key) and @differs_only_at(key, old self) and @tallies == old @tallies
+
   casebooks = @checks.map(check => Casebook<Event>.new(check.plan))
   @live[key] = Docket { casebooks, serial: @next_serial }
   @next_serial += 1
@@ -189,6 +265,9 @@ type Step<Event: Owned> = alarm | event(Frozen<Sighting<Event>>) | end(Moment)
 
 // Moves a live key's cases on, and sets its next alarm.
 fn Audit.step(edit self, key: K, step: Step<Event>) -> List<Breach<Event, K>> {
+  claim @live.has(key) and @differs_only_at(key, old self) and @has_counted(result, old self)
+  claim if step is :end(_) { @live[key].casebooks.is_empty() }
+
   edit docket = @live[key]
   previous = copy docket.alarm
   breaches = docket.step(key, step, @checks, @meets, edit @tallies)
@@ -209,8 +288,27 @@ fn Docket.step<Event: Owned, C: Owned, K: Owned + Copy>(
   meets: fn(Event, C) -> Bool,
   edit tallies: List<Counts>,
 ) -> List<Breach<Event, K>> {
+  proved require tallies.size == checks.size and @casebooks.size <= checks.size
+  proved require has_distinct_names(checks)
+  claim tallies.size == checks.size and @serial == old @serial
+  claim @casebooks.size == if step is :end(_) { 0 } else { (old @casebooks).size }
+  claim every i in 0..checks.size {
+    tallies[i].follows((old tallies)[i], @open_count(i) - (old self).open_count(i))
+      and tallies[i].breached == (old tallies)[i].breached + count_named(result, checks[i].name)
+  }
+
   var breaches = List<Breach<Event, K>>()
   for i in 0..@casebooks.size {
+    invariant tallies.size == checks.size and @casebooks.size == (old @casebooks).size
+    invariant every j in 0..checks.size {
+      tallies[j].follows((old tallies)[j], @open_count(j) - (old self).open_count(j))
+        and tallies[j].breached == (old tallies)[j].breached + count_named(breaches, checks[j].name)
+    }
+
+    invariant if step is :end(_) {
+      every j in 0..i { @open_count(j) == 0 }
+    }
+
     edit casebook = @casebooks[i]
     check = checks[i]
     outcome = match step {
@@ -228,14 +326,7 @@ fn Docket.step<Event: Owned, C: Owned, K: Owned + Copy>(
     }
 
     tallies[i].add(outcome)
-    for case in take outcome.breached {
-      breaches.push(Breach {
-        key,
-        check: check.name,
-        opened_by: case.opened_by,
-        witness: case.witness,
-      })
-    }
+    breaches.append(named(key, check.name, outcome.breached))
   }
 
   if step is :event(_) { @event_count += 1 }
@@ -243,6 +334,37 @@ fn Docket.step<Event: Owned, C: Owned, K: Owned + Copy>(
   @alarm = @next_alarm()
   breaches.sort_by_int(breach => breach.opened_by.position)
   breaches
+}
+
+fn Docket.drop(self, edit tallies: List<Counts>) {
+  proved require @casebooks.size <= tallies.size
+  claim tallies.size == (old tallies).size
+  claim every i in 0..tallies.size {
+    tallies[i].follows((old tallies)[i], -@open_count(i))
+      and tallies[i].breached == (old tallies)[i].breached
+  }
+
+  for i, casebook in @casebooks {
+    invariant tallies.size == (old tallies).size
+    invariant every j in 0..tallies.size {
+      tallies[j].follows((old tallies)[j], if j < i { -@open_count(j) } else { 0 })
+        and tallies[j].breached == (old tallies)[j].breached
+    }
+
+    tallies[i].drop(casebook.open_count())
+  }
+}
+
+fn named<Event: Owned, K: Owned + Copy>(
+  key: K,
+  check: Text,
+  cases: [Breached<Event>],
+) -> List<Breach<Event, K>> {
+  claim every name: Text {
+    count_named(result, name) == if name == check { cases.size } else { 0 }
+  }
+
+  cases.map(case => Breach { key, check, opened_by: case.opened_by, witness: case.witness })
 }
 
 fn Docket.next_alarm(self) -> Moment? {
@@ -261,4 +383,59 @@ fn Counts.add<Event: Owned>(edit self, outcome: Outcome<Event>) {
 fn Counts.drop(edit self, count: Size) {
   @dropped += count
   @open -= count
+}
+
+spec fn Counts.is_balanced(self) -> Bool { @opened == @kept + @breached + @dropped + @open }
+
+// The open cases have changed by `change`, the rest account for that, and none of them has fallen.
+spec fn Counts.follows(self, earlier: Counts, change: Int) -> Bool {
+  @open == earlier.open + change
+    and @opened - @kept - @breached - @dropped
+      == earlier.opened - earlier.kept - earlier.breached - earlier.dropped + change
+    and @has_not_fallen(earlier)
+}
+
+spec fn Counts.has_not_fallen(self, earlier: Counts) -> Bool {
+  @opened >= earlier.opened
+    and @kept >= earlier.kept
+    and @breached >= earlier.breached
+    and @dropped >= earlier.dropped
+}
+
+spec fn Docket.open_count(self, check: Int) -> Int {
+  if @casebooks.get(check) is some(casebook) { casebook.open_count() } else { 0 }
+}
+
+spec fn has_distinct_names<C: Owned>(checks: [PlannedCheck<C>]) -> Bool {
+  every i in 0..checks.size {
+    every j in 0..i { checks[i].name != checks[j].name }
+  }
+}
+
+spec fn count_named<Event: Owned, K: Owned>(breaches: [Breach<Event, K>], name: Text) -> Int {
+  breaches.count(breach => breach.check == name)
+}
+
+// Since `earlier`, only counts of open cases have fallen, and each check's count of breached cases
+// has risen by the number of these breaches that have its name.
+spec fn Audit.has_counted(
+  self,
+  breaches: [Breach<Event, K>],
+  earlier: Audit<Event, Condition, K>,
+) -> Bool {
+  identical(@checks, earlier.checks)
+    and @tallies.size == @checks.size
+    and earlier.tallies.size == @checks.size
+    and every i in 0..@checks.size {
+      @tallies[i].has_not_fallen(earlier.tallies[i])
+        and @tallies[i].breached
+          == earlier.tallies[i].breached + count_named(breaches, @checks[i].name)
+    }
+}
+
+// No other key's cases or progress is different, and nor is the clock or any check.
+spec fn Audit.differs_only_at(self, key: K, earlier: Audit<Event, Condition, K>) -> Bool {
+  @now == earlier.now and identical(@checks, earlier.checks) and every other: K {
+    other == key or identical(@live.get(other), earlier.live.get(other))
+  }
 }

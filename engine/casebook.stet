@@ -23,7 +23,11 @@ pub data Outcome<Event: Owned> {
 
 pub data Breached<Event: Owned> { opened_by: Frozen<Sighting<Event>>, witness: Witness<Event> }
 
+pub spec fn Outcome.net_opened(self) -> Int { @opened - @kept - @breached.size }
+
 pub fn Casebook.new<Event: Owned, C: Owned>(plan: Plan<C>) -> Casebook<Event> {
+  claim result.open_count() == 0 and result.next_alarm() is none
+
   Casebook { evaluator: Evaluator<Event>.new(plan), open: Map() }
 }
 
@@ -40,6 +44,9 @@ pub fn Casebook.observe<Event: Owned, C: Owned>(
   opens_case: Bool,
   meets: fn(Event, C) -> Bool,
 ) -> Outcome<Event> {
+  claim result.opened == if opens_case { 1 } else { 0 }
+  claim @open_count() == (old self).open_count() + result.net_opened()
+
   var outcome = Outcome<Event> {}
   cause = Evidence<Event>.event(sighting)
   if opens_case {
@@ -70,9 +77,13 @@ pub fn Casebook.next_alarm(self) -> Moment? { @evaluator.next_alarm() }
 // Handles everything that's due at the next alarm. Cases are judged after each window closes, or
 // they would cite deadlines that belong to other cases.
 pub fn Casebook.wake(edit self) -> Outcome<Event> {
+  claim result.opened == 0 and @open_count() == (old self).open_count() + result.net_opened()
+
   alarm = @next_alarm() else panic("only a casebook with an alarm is woken")
   var outcome = Outcome<Event> {}
   @evaluator.wake(alarm, (edit circuit, deadline) => {
+    invariant outcome.opened == 0 and @open.size == (old @open).size + outcome.net_opened()
+
     outcome.collect(edit circuit, edit @open, alarm, deadline.facts())
     false
   })
@@ -83,6 +94,9 @@ pub fn Casebook.wake(edit self) -> Outcome<Event> {
 
 // Settles every case, for a stream that ends at `now`. The casebook mustn't be used again.
 pub fn Casebook.close(edit self, now: Moment) -> Outcome<Event> {
+  claim result.opened == 0 and @open_count() == (old self).open_count() + result.net_opened()
+  claim @open_count() == 0
+
   var outcome = Outcome<Event> {}
   @evaluator.circuit.close()
   outcome.collect(edit @evaluator.circuit, edit @open, now, [:end_of_stream(now)])
@@ -98,7 +112,13 @@ fn Outcome.collect(
   now: Moment,
   cause: [Evidence<Event>],
 ) {
+  claim @opened == old @opened
+  claim open.size - @net_opened() == (old open).size - (old self).net_opened()
+
   while circuit.next_news() is some(gate) {
+    invariant @opened == old @opened
+    invariant open.size - @net_opened() == (old open).size - (old self).net_opened()
+
     opened_by = open.swap_remove(gate) else panic("only an open case's gate is watched")
     @judge(edit circuit, :gate(gate), opened_by, now, cause)
   }
@@ -112,6 +132,8 @@ fn Outcome.judge(
   now: Moment,
   cause: [Evidence<Event>],
 ) {
+  claim @opened == old @opened and @net_opened() == (old self).net_opened() - 1
+
   is_kept = circuit.value(wire) else panic("a case is judged once it has a value")
   if is_kept {
     @kept += 1
@@ -129,7 +151,13 @@ fn add_case<Event: Owned>(
 }
 
 fn Casebook.tidy(edit self) {
-  @evaluator.tidy(@open.size, (edit compaction) => move_cases(edit @open, edit compaction))
+  claim @open.size == (old @open).size
+
+  @evaluator.tidy(@open.size, (edit compaction) => {
+    invariant @open.size == (old @open).size
+
+    move_cases(edit @open, edit compaction)
+  })
 }
 
 // The gates get new numbers. A new table also gives back the room that settled cases took.
@@ -137,9 +165,13 @@ fn move_cases<Event: Owned>(
   edit open: OpenCases<Event>,
   edit compaction: Compaction<Evidence<Event>>,
 ) {
+  claim open.size == (old open).size
+
   cases = replace(edit open, Map()).into_list()
   open.reserve(cases.size)
-  for (gate, opened_by) in take cases {
+  for at, (gate, opened_by) in cases {
+    invariant open.size == at
+
     add_case(edit open, compaction.move_watched(gate), opened_by)
   }
 }
