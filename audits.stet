@@ -6,6 +6,7 @@ pub module
 import sorted { SortedMap }
 
 import ./engine/casebook { Breached, Casebook, Outcome }
+import ./engine/evaluator { is_no_later }
 import ./engine/future { earlier }
 import ./engine/plan { Plan, plan_for }
 import ./monitors { Backdated }
@@ -58,6 +59,25 @@ pub type Audit<Event: Owned, Condition: Owned + Copy, K: Key + Owned + Copy> {
   claim every counts in @tallies { counts.is_balanced() }
   claim every i in 0..@tallies.size {
     @tallies[i].open == @live.values().sum(docket => docket.open_count(i))
+  }
+
+  // No two keys have the same serial number.
+  claim every _, docket in @live { docket.serial < @next_serial }
+  claim every key, docket in @live {
+    every other, another in @live { key == other or docket.serial != another.serial }
+  }
+
+  // `alarms` has each key's alarm, and nothing else. No casebook needs waking before that.
+  claim @alarms.is_valid()
+  claim every _, docket in @live { docket.wakes_by(docket.alarm) }
+  claim every key, docket in @live {
+    if docket.alarm is some(at) { @alarms.get((at, docket.serial)) == key }
+  }
+
+  claim every entry in @alarms.entries() {
+    @live.get(entry.value) is some(docket)
+      and docket.alarm == entry.key.0
+      and docket.serial == entry.key.1
   }
 
 type PlannedCheck<Condition: Owned> { name: Text, trigger: Condition?, plan: Plan<Condition> }
@@ -154,6 +174,10 @@ pub fn Audit.observe(edit self, at: Moment, take event: Event) -> List<Breach<Ev
     identical(self, old self)
   }
 
+  // To every other key, an event is the same as silence until then.
+  claim if succeeds { @differs_only_at(@key_of(old event), advanced(old self, at)) }
+  claim if succeeds { @live.has(@key_of(old event)) }
+
   var breaches = @advance(at)
   key = @key_of(event)
   if not @live.has(key) { @start(key) }
@@ -172,12 +196,19 @@ pub fn Audit.advance(edit self, to: Moment) -> List<Breach<Event, K>> fails Back
     identical(self, old self)
   }
 
+  // Every alarm that was due has gone off, and a key that had none is just as it was.
+  claim @differs_only_where_due(to, old self)
+  claim if succeeds {
+    every key: K { not @is_due(key, to) }
+  }
+
   if @now is some(now) and to < now { fail Backdated { at: to, now } }
 
   @now = to
   var breaches = List<Breach<Event, K>>()
   while @alarms.first() is some(alarm) and alarm.key.0 < to {
     invariant @now == to and @has_counted(breaches, old self)
+    invariant @differs_only_where_due(to, old self)
 
     key = copy alarm.value
     breaches.append(@step(key, :alarm))
@@ -255,6 +286,7 @@ fn Audit.forget(edit self, key: K) {
 fn Audit.start(edit self, key: K) {
   proved require not @live.has(key)
   claim @live.has(key) and @differs_only_at(key, old self) and @tallies == old @tallies
+  claim @live[key].alarm is none
 
   casebooks = @checks.map(check => Casebook<Event>.new(check.plan))
   @live[key] = Docket { casebooks, serial: @next_serial }
@@ -265,6 +297,8 @@ type Step<Event: Owned> = alarm | event(Frozen<Sighting<Event>>) | end(Moment)
 
 // Moves a live key's cases on, and sets its next alarm.
 fn Audit.step(edit self, key: K, step: Step<Event>) -> List<Breach<Event, K>> {
+  // Otherwise a late event could meet a deadline that has elapsed.
+  proved require if step is :event(sighting) { not @is_due(key, sighting.at) }
   claim @live.has(key) and @differs_only_at(key, old self) and @has_counted(result, old self)
   claim if step is :end(_) { @live[key].casebooks.is_empty() }
 
@@ -290,7 +324,7 @@ fn Docket.step<Event: Owned, C: Owned, K: Owned + Copy>(
 ) -> List<Breach<Event, K>> {
   proved require tallies.size == checks.size and @casebooks.size <= checks.size
   proved require has_distinct_names(checks)
-  claim tallies.size == checks.size and @serial == old @serial
+  claim tallies.size == checks.size and @serial == old @serial and @wakes_by(@alarm)
   claim @casebooks.size == if step is :end(_) { 0 } else { (old @casebooks).size }
   claim every i in 0..checks.size {
     tallies[i].follows((old tallies)[i], @open_count(i) - (old self).open_count(i))
@@ -368,8 +402,15 @@ fn named<Event: Owned, K: Owned + Copy>(
 }
 
 fn Docket.next_alarm(self) -> Moment? {
+  claim @wakes_by(result)
+
   var alarm: Moment? = none
-  for casebook in @casebooks { alarm = earlier(alarm, casebook.next_alarm()) }
+  for at, casebook in @casebooks {
+    invariant every seen in @casebooks[..at] { is_no_later(alarm, seen.next_alarm()) }
+
+    alarm = earlier(alarm, casebook.next_alarm())
+  }
+
   alarm
 }
 
@@ -406,6 +447,10 @@ spec fn Docket.open_count(self, check: Int) -> Int {
   if @casebooks.get(check) is some(casebook) { casebook.open_count() } else { 0 }
 }
 
+spec fn Docket.wakes_by(self, alarm: Moment?) -> Bool {
+  every casebook in @casebooks { is_no_later(alarm, casebook.next_alarm()) }
+}
+
 spec fn has_distinct_names<C: Owned>(checks: [PlannedCheck<C>]) -> Bool {
   every i in 0..checks.size {
     every j in 0..i { checks[i].name != checks[j].name }
@@ -438,4 +483,32 @@ spec fn Audit.differs_only_at(self, key: K, earlier: Audit<Event, Condition, K>)
   @now == earlier.now and identical(@checks, earlier.checks) and every other: K {
     other == key or identical(@live.get(other), earlier.live.get(other))
   }
+}
+
+spec fn Audit.is_due(self, key: K, by: Moment) -> Bool {
+  @live.get(key) is some(docket) and docket.alarm is some(at) and at < by
+}
+
+// The same keys are live, and only those with an alarm before `to` differ.
+spec fn Audit.differs_only_where_due(
+  self,
+  to: Moment,
+  earlier: Audit<Event, Condition, K>,
+) -> Bool {
+  every key: K {
+    if earlier.is_due(key, to) {
+      @live.has(key)
+    } else {
+      identical(@live.get(key), earlier.live.get(key))
+    }
+  }
+}
+
+// Only claims call this, since they can't call a method that edits.
+fn advanced<Event: Owned, Condition: Owned + Copy, K: Key + Owned + Copy>(
+  take audit: Audit<Event, Condition, K>,
+  to: Moment,
+) -> Audit<Event, Condition, K> {
+  _ = audit.advance(to)
+  audit
 }

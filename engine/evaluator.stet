@@ -118,7 +118,7 @@ pub fn Evaluator.next_alarm(self) -> Moment? {
 }
 
 // No alarm at all counts as the latest.
-spec fn is_no_later(alarm: Moment?, other: Moment?) -> Bool {
+pub spec fn is_no_later(alarm: Moment?, other: Moment?) -> Bool {
   if other is some(limit) { alarm is some(at) and at <= limit } else { true }
 }
 
