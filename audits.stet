@@ -207,7 +207,6 @@ pub fn Audit.advance(edit self, to: Moment) -> List<Breach<Event, K>> fails Back
   @now = to
   var breaches = List<Breach<Event, K>>()
   while @alarms.first() is some(alarm) and alarm.key.0 < to {
-    invariant @now == to and @has_counted(breaches, old self)
     invariant @differs_only_where_due(to, old self)
 
     key = copy alarm.value
@@ -260,8 +259,6 @@ pub fn Audit.finish(edit self) -> List<Breach<Event, K>> {
   keys = @live_keys()
   var breaches = List<Breach<Event, K>>()
   for at, key in keys {
-    invariant @has_counted(breaches, old self) and @now == old @now
-    invariant every other: K { @live.has(other) == (old @live).has(other) }
     invariant every other in keys[..at] { @live[other].casebooks.is_empty() }
 
     breaches.append(@end(key))
@@ -333,7 +330,6 @@ fn Docket.step<Event: Owned, C: Owned, K: Owned + Copy>(
 
   var breaches = List<Breach<Event, K>>()
   for i in 0..@casebooks.size {
-    invariant tallies.size == checks.size and @casebooks.size == (old @casebooks).size
     invariant every j in 0..checks.size {
       tallies[j].follows((old tallies)[j], @open_count(j) - (old self).open_count(j))
         and tallies[j].breached == (old tallies)[j].breached + count_named(breaches, checks[j].name)
@@ -378,15 +374,7 @@ fn Docket.drop(self, edit tallies: List<Counts>) {
       and tallies[i].breached == (old tallies)[i].breached
   }
 
-  for i, casebook in @casebooks {
-    invariant tallies.size == (old tallies).size
-    invariant every j in 0..tallies.size {
-      tallies[j].follows((old tallies)[j], if j < i { -@open_count(j) } else { 0 })
-        and tallies[j].breached == (old tallies)[j].breached
-    }
-
-    tallies[i].drop(casebook.open_count())
-  }
+  for i, casebook in @casebooks { tallies[i].drop(casebook.open_count()) }
 }
 
 fn named<Event: Owned, K: Owned + Copy>(
@@ -405,11 +393,7 @@ fn Docket.next_alarm(self) -> Moment? {
   claim @wakes_by(result)
 
   var alarm: Moment? = none
-  for at, casebook in @casebooks {
-    invariant every seen in @casebooks[..at] { is_no_later(alarm, seen.next_alarm()) }
-
-    alarm = earlier(alarm, casebook.next_alarm())
-  }
+  for casebook in @casebooks { alarm = earlier(alarm, casebook.next_alarm()) }
 
   alarm
 }

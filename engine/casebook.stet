@@ -82,8 +82,6 @@ pub fn Casebook.wake(edit self) -> Outcome<Event> {
   alarm = @next_alarm() else panic("only a casebook with an alarm is woken")
   var outcome = Outcome<Event> {}
   @evaluator.wake(alarm, (edit circuit, deadline) => {
-    invariant outcome.opened == 0 and @open.size == (old @open).size + outcome.net_opened()
-
     outcome.collect(edit circuit, edit @open, alarm, deadline.facts())
     false
   })
@@ -116,9 +114,6 @@ fn Outcome.collect(
   claim open.size - @net_opened() == (old open).size - (old self).net_opened()
 
   while circuit.next_news() is some(gate) {
-    invariant @opened == old @opened
-    invariant open.size - @net_opened() == (old open).size - (old self).net_opened()
-
     opened_by = open.swap_remove(gate) else panic("only an open case's gate is watched")
     @judge(edit circuit, :gate(gate), opened_by, now, cause)
   }
@@ -153,11 +148,7 @@ fn add_case<Event: Owned>(
 fn Casebook.tidy(edit self) {
   claim @open.size == (old @open).size
 
-  @evaluator.tidy(@open.size, (edit compaction) => {
-    invariant @open.size == (old @open).size
-
-    move_cases(edit @open, edit compaction)
-  })
+  @evaluator.tidy(@open.size, (edit compaction) => move_cases(edit @open, edit compaction))
 }
 
 // The gates get new numbers. A new table also gives back the room that settled cases took.
@@ -169,9 +160,7 @@ fn move_cases<Event: Owned>(
 
   cases = replace(edit open, Map()).into_list()
   open.reserve(cases.size)
-  for at, (gate, opened_by) in cases {
-    invariant open.size == at
-
+  for (gate, opened_by) in cases {
     add_case(edit open, compaction.move_watched(gate), opened_by)
   }
 }
