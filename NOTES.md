@@ -52,5 +52,6 @@ In an audit:
 - A key that `finish` has ended has no open cases. Once it's closed or retired, it can start afresh.
 - A repeated name is refused with an error that gives it. Names are compared exactly. If several are
   repeated, the error gives the one whose repeat comes first. An audit may have no checks.
+- A settled case's opening event may still take memory while it's inside one of the rule's windows.
 - Averaged over the stream, an event's cost doesn't grow with the number of open cases, apart from
   those that it settles.

@@ -175,15 +175,18 @@ obligations deadlines.
 
 In an audit, an event's cost, averaged over the stream, depends on the checks and on the cases that it
 settles, and not on how many are open. The same machine took 2 to 6 µs an event, with 20 or 50,000
-cases open. Each open case takes about 1 KB, since cases aren't merged, and a settled one takes
-nothing. But an opening event counts as inside its rule's windows until they close, even if its case
-is settled sooner. Each check keeps its own copy of what it needs of a key's past.
+cases open. Cases aren't merged, so each open one takes about 0.4 KB, or 1.6 KB with a deadline. A
+settled case takes nothing of its own. But its opening event may be kept until the rule's windows
+close, as when an `until` with a deadline is broken early. Each check keeps its own copy of what it
+needs of a key's past.
 
 ## What's proved
 
-The proofs are about how the monitor handles keys, alarms and reports. They take the engine's
-answers as they come, so they don't show that a verdict is right, or that one is ever reached before
-`close`. They cover calls that return, with the demo's types or with Ints.
+The proofs are about how monitors and audits handle keys, alarms, reports and counts. They take the
+engine's answers as they come, so they don't show that a verdict or a breach is right, or that one is
+ever reached before `close`. They cover calls that return, with the demos' types or with Ints.
+
+Of a monitor:
 
 - `observe` and `advance` refuse a time exactly when it's before the clock, and then change nothing.
 - Neither of them changes a verdict of satisfied or violated, or its witness.
@@ -203,6 +206,23 @@ answers as they come, so they don't show that a verdict is right, or that one is
   would have returned. That's then the key's verdict. It changes no earlier one, and forgets no key.
 - A new monitor has no keys, and `live_keys` lists just the keys for which `verdict` has an answer.
 
+Of an audit:
+
+- `Audit.new` fails exactly when a name is repeated. A new audit has no keys, and its counts are 0.
+- For each check, after every call, opened equals kept plus breached plus dropped plus open, and only
+  the count of open cases can fall. That count is the number of cases that the live keys hold.
+- In each call, a check's count of breached cases rises by exactly the number of breaches that the
+  call returns with its name.
+- `observe` and `advance` refuse a time exactly when it's before the clock, and then change nothing.
+- After `observe`, the event's key is live, and every other key's cases are just as `advance` would
+  have left them. A key is never given an event while it has an alarm before that event's time.
+- `advance` starts and forgets no key, and changes only those with an alarm before the new time.
+  Afterward no key has such an alarm.
+- `close`, `retire` and `open_cases` return none exactly when the key isn't live, and then change
+  nothing. Otherwise `close` and `retire` remove their key and its alarm, and leave the other keys as
+  they were.
+- `finish` leaves no case open, and the same keys live. `live_keys` lists just the live keys.
+
 ## What's only tested
 
 - That verdicts are right. After each call, with random rules and streams, they're compared with the
@@ -218,6 +238,13 @@ answers as they come, so they don't show that a verdict is right, or that one is
 - That an event's cost doesn't grow with the windows. Compactions' work is counted for random rules,
   and test/wide_window.stet times one. The times and sizes under Costs were measured by hand, and no
   test holds them.
+- That an audit opens the right cases, and reports each false one exactly once, in the call that
+  settles it, and no other. tests/audit_agreement.tests compares its breaches, their order and dates,
+  its lists and its counts with the slow evaluation after each call, and checks each witness as above.
+  engine/casebook.tests checks cases and witnesses with compactions forced.
+- That a check's breaches and counts are the same as if it were alone, and a key's breaches too.
+- That an audit's memory doesn't grow with settled cases, nor an event's cost with open ones. Gates are
+  counted for random rules, and test/audit_load.stet measures the process on up to a million events.
 
 ## What's checked at run time
 

@@ -394,7 +394,6 @@ fn Docket.next_alarm(self) -> Moment? {
 
   var alarm: Moment? = none
   for casebook in @casebooks { alarm = earlier(alarm, casebook.next_alarm()) }
-
   alarm
 }
 
