@@ -1,8 +1,9 @@
 # monitors
 
 A Stet package that checks timed rules over a stream of events. For each key, such as an order or a
-robot, it answers satisfied, violated or undecided, and cites the events and deadlines that show why.
-A monitor gives each key one verdict. To hear of every breach, by name, use an [audit](#audits).
+robot, it answers satisfied, violated or undecided, and cites the events and deadlines that show
+why. A monitor gives each key one verdict. To hear of every breach, by name, use an
+[audit](#audits).
 
 Add it to your program with `stet add PATH/TO/THIS/FOLDER acme/monitors`, with any scope in place of
 `acme`. It uses no ports and never reads a clock: you give it each time.
@@ -77,16 +78,16 @@ ignores further events, and stays live until you retire or close it. So do that 
 report, unless it may have more events.
 
 A witness (see verdicts.stet) lists events, elapsed deadlines and perhaps the end of the stream, in
-order of time. Its size is bounded by the rule. So where a verdict rests on every event in a stretch,
-as a satisfied `always` does, it doesn't cite each of them. A search that fails cites where it began,
-and the break, deadline or end of the stream that stopped it, if any. One that succeeds cites only
-what it found, and not where its window began or the events at which its `hold` was true.
+order of time. Its size is bounded by the rule. So where a verdict rests on every event in a
+stretch, as a satisfied `always` does, it doesn't cite each of them. A search that fails cites where
+it began, and the break, deadline or end of the stream that stopped it, if any. One that succeeds
+cites only what it found, and not where its window began or the events at which its `hold` was true.
 
 ## Audits
 
 Choose a monitor when one verdict for each key is enough, as when the first violation stops a robot.
-Choose an audit when a key goes on after a breach and you want every one, when you need to know which
-of several rules broke, or when you want to count how often each was kept.
+Choose an audit when a key goes on after a breach and you want every one, when you need to know
+which of several rules broke, or when you want to count how often each was kept.
 
 ```stet
 import acme/monitors/audits { Audit, Check }
@@ -130,11 +131,11 @@ reply: ann asked at 1s, and had no answer by 6s
 1 of 3 answered in time
 ```
 
-A check has a name, a rule, and a trigger, which is a condition. Leave the trigger out to check every
-event. Each event that meets it opens a case, which asks whether the rule is true at that event, given
-the key's whole history. So a check's rule needs no `always` around it. A case is open until it's
-kept or breached, and a breach ends only its own case. `Audit.new` fails with `RepeatedName` if two
-checks have the same name.
+A check has a name, a rule, and a trigger, which is a condition. Leave the trigger out to check
+every event. Each event that meets it opens a case, which asks whether the rule is true at that
+event, given the key's whole history. So a check's rule needs no `always` around it. A case is open
+until it's kept or breached, and a breach ends only its own case. `Audit.new` fails with
+`RepeatedName` if two checks have the same name.
 
 | Call | What it does |
 |-|-|
@@ -146,12 +147,13 @@ checks have the same name.
 | `retire(key)` | Forgets a key, and returns its open cases unjudged. They count as dropped. |
 | `finish()` | Settles every open case as `close` would, and returns the breaches. The keys stay live, and ignore further events. |
 
-`open_cases`, `close` and `retire` return none for a key that isn't live. An audit never forgets a key
-unasked, so close or retire each one once it has had its last event.
+`open_cases`, `close` and `retire` return none for a key that isn't live. An audit never forgets a
+key unasked, so close or retire each one once it has had its last event.
 
-A breach has its `key`, its `check`'s name, the event that it was `opened_by`, and a `witness`, which
-always cites that event. Breaches come oldest first. Ties go by the order in which keys started, then
-the opening event's position, and then the order of the checks. Open cases are listed in that order.
+A breach has its `key`, its `check`'s name, the event that it was `opened_by`, and a `witness`,
+which always cites that event. Breaches come oldest first. Ties go by the order in which keys
+started, then the opening event's position, and then the order of the checks. Open cases are listed
+in that order.
 
 ## Costs
 
@@ -162,8 +164,8 @@ rule above, and 3 to 10 µs for five nested operators with windows of 100 to 50,
 A live key with an open deadline takes about 2 KB. Beyond that, memory is linear in open obligations
 and in events inside windows. Obligations that wait for the same thing with no deadline are merged,
 so a million unanswered requests take the room of one, however many kinds of request there are.
-`always` over `all_of` 40 such rules stays under 2 MB, whichever of them each event meets. That level
-grows with the square of the number of parts, to about 40 MB for 300.
+`always` over `all_of` 40 such rules stays under 2 MB, whichever of them each event meets. That
+level grows with the square of the number of parts, to about 40 MB for 300.
 
 Obligations that differ aren't merged, and deeper nesting can make a new one of nearly every event.
 That can happen when one operator keeps asking about another that has a window or a hold, with
@@ -173,18 +175,18 @@ event until they're answered. It also happens when events meet ever new mixes of
 inside an `any_of` with another open obligation. To bound such a rule, give its innermost
 obligations deadlines.
 
-In an audit, an event's cost, averaged over the stream, depends on the checks and on the cases that it
-settles, and not on how many are open. The same machine took 2 to 6 µs an event, with 20 or 50,000
-cases open. Cases aren't merged, so each open one takes about 0.4 KB, or 1.6 KB with a deadline. A
-settled case takes nothing of its own. But its opening event may be kept until the rule's windows
-close, as when an `until` with a deadline is broken early. Each check keeps its own copy of what it
-needs of a key's past.
+In an audit, an event's cost, averaged over the stream, depends on the checks and on the cases that
+it settles, and not on how many are open. The same machine took 2 to 6 µs an event, with 20 or
+50,000 cases open. Cases aren't merged, so each open one takes about 0.4 KB, or 1.6 KB with a
+deadline. A settled case takes nothing of its own. But its opening event may be kept until the
+rule's windows close, as when an `until` with a deadline is broken early. Each check keeps its own
+copy of what it needs of a key's past.
 
 ## What's proved
 
 The proofs are about how monitors and audits handle keys, alarms, reports and counts. They take the
-engine's answers as they come, so they don't show that a verdict or a breach is right, or that one is
-ever reached before `close`. They cover calls that return, with the demos' types or with Ints.
+engine's answers as they come, so they don't show that a verdict or a breach is right, or that one
+is ever reached before `close`. They cover calls that return, with the demos' types or with Ints.
 
 Of a monitor:
 
@@ -209,8 +211,8 @@ Of a monitor:
 Of an audit:
 
 - `Audit.new` fails exactly when a name is repeated. A new audit has no keys, and its counts are 0.
-- For each check, after every call, opened equals kept plus breached plus dropped plus open, and only
-  the count of open cases can fall. That count is the number of cases that the live keys hold.
+- For each check, after every call, opened equals kept plus breached plus dropped plus open, and
+  only the count of open cases can fall. That count is the number of cases that the live keys hold.
 - In each call, a check's count of breached cases rises by exactly the number of breaches that the
   call returns with its name.
 - `observe` and `advance` refuse a time exactly when it's before the clock, and then change nothing.
@@ -219,8 +221,8 @@ Of an audit:
 - `advance` starts and forgets no key, and changes only those with an alarm before the new time.
   Afterward no key has such an alarm.
 - `close`, `retire` and `open_cases` return none exactly when the key isn't live, and then change
-  nothing. Otherwise `close` and `retire` remove their key and its alarm, and leave the other keys as
-  they were.
+  nothing. Otherwise `close` and `retire` remove their key and its alarm, and leave the other keys
+  as they were.
 - `finish` leaves no case open, and the same keys live. `live_keys` lists just the live keys.
 
 ## What's only tested
@@ -239,12 +241,13 @@ Of an audit:
   and test/wide_window.stet times one. The times and sizes under Costs were measured by hand, and no
   test holds them.
 - That an audit opens the right cases, and reports each false one exactly once, in the call that
-  settles it, and no other. tests/audit_agreement.tests compares its breaches, their order and dates,
-  its lists and its counts with the slow evaluation after each call, and checks each witness as above.
-  engine/casebook.tests checks cases and witnesses with compactions forced.
+  settles it, and no other. tests/audit_agreement.tests compares its breaches, their order and
+  dates, its lists and its counts with the slow evaluation after each call, and checks each witness
+  as above. engine/casebook.tests checks cases and witnesses with compactions forced.
 - That a check's breaches and counts are the same as if it were alone, and a key's breaches too.
-- That an audit's memory doesn't grow with settled cases, nor an event's cost with open ones. Gates are
-  counted for random rules, and test/audit_load.stet measures the process on up to a million events.
+- That an audit's memory doesn't grow with settled cases, nor an event's cost with open ones. Gates
+  are counted for random rules, and test/audit_load.stet measures the process on up to a million
+  events.
 
 ## What's checked at run time
 
