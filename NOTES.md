@@ -1,7 +1,13 @@
 # Notes
 
 ## Open questions
-None.
+1. Should an idle key be cleared while it still has open cases? The ticket on idle keys makes no
+   exception for one, but rule 7 outranks it. Dropping those cases would lose breaches, and closing
+   them would report cases that could still be kept. So for now the key stays until they're settled.
+   A case with no deadline can thus keep its key live until the user closes or retires it.
+2. Should a limit be refused if a check looks back further than it? A cleared key starts afresh, as
+   that ticket says, so `once` and `since` no longer see its earlier events. That can make a breach,
+   or hide one. For now any limit above zero is accepted, and README.md warns of this.
 
 ## Rules that must always hold
 1. A verdict of satisfied or violated is never taken back or changed.
@@ -18,6 +24,7 @@ None.
 8. For each check, after every call, opened equals kept plus breached plus dropped plus open, and
    only the count of open cases can fall.
 9. Adding a check never changes another check's breaches or counts.
+10. A key that isn't idle is never cleared. Only an audit with an idle limit has idle keys.
 
 ## Other rules
 - A rule is judged at events, and not at every instant. A monitor's rule starts at the key's first
@@ -49,7 +56,15 @@ In an audit:
 - A key starts at its first event, even one that meets no trigger.
 - Closing a key settles its open cases, and retiring it counts them as dropped. Both forget the key,
   but not its part of the counts. For a key that isn't live, they say so and change nothing.
-- A key that `finish` has ended has no open cases. Once it's closed or retired, it can start afresh.
+- A key that `finish` has ended has no open cases. Once it's closed, retired or cleared, it can
+  start afresh.
+- A key is idle once the clock is more than the limit past its latest accepted event, even one that
+  met no trigger or was ignored. A limit of zero or less is refused with an error that gives it.
+- `observe` and `advance` settle the deadlines that have elapsed, and then clear each idle key that
+  has no open case. Only then does `observe` give the event to its key. No other call clears a key.
+- An idle key with an open case stays live, and its next event carries on from where it was.
+- A cleared key is forgotten as a retired one is, so its history begins again at its next event.
+- Clearing doesn't go through the keys that stay, whether or not they're idle.
 - A repeated name is refused with an error that gives it. Names are compared exactly. If several are
   repeated, the error gives the one whose repeat comes first. An audit may have no checks.
 - A settled case's opening event may still take memory while it's inside one of the rule's windows.
