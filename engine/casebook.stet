@@ -72,7 +72,11 @@ pub fn Casebook.observe<Event: Owned, C: Owned>(
 }
 
 // `wake` has to be called once the clock is past this time.
-pub fn Casebook.next_alarm(self) -> Moment? { @evaluator.next_alarm() }
+pub fn Casebook.next_alarm(self) -> Moment? {
+  claim @evaluator.is_earliest_alarm(result)
+
+  @evaluator.next_alarm()
+}
 
 // Handles everything that's due at the next alarm. Cases are judged after each window closes, or
 // they would cite deadlines that belong to other cases.

@@ -94,12 +94,7 @@ pub fn Evaluator.pass_on<Event: Owned, C: Owned>(
 
 // `wake` has to be called once the clock is past this time.
 pub fn Evaluator.next_alarm(self) -> Moment? {
-  // It's the earliest of the operators' alarms.
-  claim every future in @futures { is_no_later(result, future.next_alarm()) }
-  claim every past in @pasts { is_no_later(result, past.next_alarm()) }
-  claim result is none
-    or (any future in @futures { future.next_alarm() == result })
-    or (any past in @pasts { past.next_alarm() == result })
+  claim @is_earliest_alarm(result)
 
   var alarm: Moment? = none
   for at, future in @futures {
@@ -115,6 +110,15 @@ pub fn Evaluator.next_alarm(self) -> Moment? {
   }
 
   alarm
+}
+
+// It's the earliest of the operators' alarms, and is none only if none of them has one.
+pub spec fn Evaluator.is_earliest_alarm(self, alarm: Moment?) -> Bool {
+  (every future in @futures { is_no_later(alarm, future.next_alarm()) })
+    and (every past in @pasts { is_no_later(alarm, past.next_alarm()) })
+    and (alarm is none
+      or (any future in @futures { future.next_alarm() == alarm })
+      or (any past in @pasts { past.next_alarm() == alarm }))
 }
 
 // No alarm at all counts as the latest.

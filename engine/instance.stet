@@ -39,7 +39,11 @@ pub fn Instance.observe<Event: Owned, C: Owned>(
 }
 
 // `wake` has to be called once the clock is past this time.
-pub fn Instance.next_alarm(self) -> Moment? { @evaluator.next_alarm() }
+pub fn Instance.next_alarm(self) -> Moment? {
+  claim @evaluator.is_earliest_alarm(result)
+
+  @evaluator.next_alarm()
+}
 
 // Handles everything that's due at the next alarm.
 pub fn Instance.wake(edit self) -> Verdict<Event> {
