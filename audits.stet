@@ -42,6 +42,12 @@ RepeatedName is Shown {
   fn text(self) -> Text { "more than one check is named \"{@name}\"" }
 }
 
+pub data UnusableLimit { limit: Duration }
+
+UnusableLimit is Shown {
+  fn text(self) -> Text { "an idle limit has to be above zero, and {@limit} isn't" }
+}
+
 pub type Audit<Event: Owned, Condition: Owned + Copy, K: Key + Owned + Copy> {
   checks: List<PlannedCheck<Condition>>,
   tallies: List<Counts>,  // One for each check.
@@ -50,6 +56,8 @@ pub type Audit<Event: Owned, Condition: Owned + Copy, K: Key + Owned + Copy> {
   pub readonly now: Moment?,  // The latest time that was given, if there has been one.
   live: Map<K, Docket<Event>>,
   alarms: SortedMap<(Moment, Int), K>,  // At most one for each key, by time and serial number.
+  idle_limit: Duration?,
+  expiries: SortedMap<(Moment, Int), K>,  // Likewise, when each key can be cleared.
   next_serial: Int,
 }
   claim @tallies.size == @checks.size and has_distinct_names(@checks)
@@ -86,6 +94,7 @@ type PlannedCheck<Condition: Owned> { name: Text, trigger: Condition?, plan: Pla
 type Docket<Event: Owned> {
   casebooks: List<Casebook<Event>>,  // A key that has ended has none, and so ignores events.
   serial: Int,                       // Serial numbers count the keys as they start.
+  latest_event_at: Moment,
   event_count: Int = 0,
   alarm: Moment? = none,  // The key's time in the audit's `alarms`.
 }
@@ -127,8 +136,24 @@ pub fn Audit.new(
     now: none,
     live: Map(),
     alarms: SortedMap.new(),
+    idle_limit: none,
+    expiries: SortedMap.new(),
     next_serial: 0,
   }
+}
+
+// Makes an audit that clears idle keys away. A key is idle once the clock is more than `limit` past
+// its latest event. It's cleared as soon as it also has no open case, and its next event starts it
+// afresh, with no past for `once` or `since` to see.
+pub fn Audit.with_idle_limit(
+  checks: [Check<Condition>],
+  take meets: fn(Event, Condition) -> Bool,
+  take key_of: fn(Event) -> K,
+  limit: Duration,
+) -> Audit<Event, Condition, K> fails RepeatedName | UnusableLimit {
+  if limit <= 0s { fail UnusableLimit { limit } }
+
+  Audit { ..Audit.new(checks, meets, key_of), idle_limit: limit }
 }
 
 // Returns none if no check has that name.
@@ -138,7 +163,8 @@ pub fn Audit.counts(self, name: Str) -> Counts? {
   @tallies[try @checks.find_where(check => check.name == name)]
 }
 
-// In the order that they started. A key is live from its first event until it's retired or closed.
+// In the order that they started. A key is live from its first event until it's retired, closed or
+// cleared.
 pub fn Audit.live_keys(self) -> List<K> {
   claim every key: K { result.has(key) == @live.has(key) }
 
@@ -180,7 +206,7 @@ pub fn Audit.observe(edit self, at: Moment, take event: Event) -> List<Breach<Ev
 
   var breaches = @advance(at)
   key = @key_of(event)
-  if not @live.has(key) { @start(key) }
+  if not @live.has(key) { @start(key, at) }
   sighting = Frozen.of(Sighting { position: @live[key].event_count, at, event })
   breaches.append(@step(key, :event(sighting)))
   breaches
@@ -188,6 +214,7 @@ pub fn Audit.observe(edit self, at: Moment, take event: Event) -> List<Breach<Ev
 
 // Says that every event before `to` has been observed. Returns the breaches that follow from the
 // deadlines before `to`, in the same order as `observe`. One at exactly `to` can still be met.
+// Then it clears away the idle keys that have no open case.
 pub fn Audit.advance(edit self, to: Moment) -> List<Breach<Event, K>> fails Backdated {
   claim fails == (old @now is some(now) and to < now)
   claim if succeeds {
@@ -211,6 +238,11 @@ pub fn Audit.advance(edit self, to: Moment) -> List<Breach<Event, K>> fails Back
 
     key = copy alarm.value
     breaches.append(@step(key, :alarm))
+  }
+
+  while @expiries.first() is some(expiry) and expiry.key.0 < to {
+    key = copy expiry.value
+    @forget(key)
   }
 
   breaches
@@ -277,22 +309,25 @@ fn Audit.forget(edit self, key: K) {
 
   docket = @live.swap_remove(key) else panic("only a live key is forgotten")
   if docket.alarm is some(at) { _ = @alarms.remove((at, docket.serial)) }
+  if docket.expiry(@idle_limit) is some(at) { _ = @expiries.remove((at, docket.serial)) }
   docket.drop(edit @tallies)
 }
 
-fn Audit.start(edit self, key: K) {
+fn Audit.start(edit self, key: K, at: Moment) {
   proved require not @live.has(key)
   claim @live.has(key) and @differs_only_at(key, old self) and @tallies == old @tallies
   claim @live[key].alarm is none
 
   casebooks = @checks.map(check => Casebook<Event>.new(check.plan))
-  @live[key] = Docket { casebooks, serial: @next_serial }
+  docket = Docket { casebooks, serial: @next_serial, latest_event_at: at }
+  reschedule(edit @expiries, key, docket.serial, none, docket.expiry(@idle_limit))
+  @live[key] = docket
   @next_serial += 1
 }
 
 type Step<Event: Owned> = alarm | event(Frozen<Sighting<Event>>) | end(Moment)
 
-// Moves a live key's cases on, and sets its next alarm.
+// Moves a live key's cases on, and sets its next alarm and its expiry.
 fn Audit.step(edit self, key: K, step: Step<Event>) -> List<Breach<Event, K>> {
   // Otherwise a late event could meet a deadline that has elapsed.
   proved require if step is :event(sighting) { not @is_due(key, sighting.at) }
@@ -300,14 +335,25 @@ fn Audit.step(edit self, key: K, step: Step<Event>) -> List<Breach<Event, K>> {
   claim if step is :end(_) { @live[key].casebooks.is_empty() }
 
   edit docket = @live[key]
-  previous = copy docket.alarm
+  alarm = copy docket.alarm
+  expiry = docket.expiry(@idle_limit)
   breaches = docket.step(key, step, @checks, @meets, edit @tallies)
-  if docket.alarm != previous {
-    if previous is some(at) { _ = @alarms.remove((at, docket.serial)) }
-    if docket.alarm is some(at) { _ = @alarms.put((at, docket.serial), key) }
-  }
-
+  reschedule(edit @alarms, key, docket.serial, alarm, docket.alarm)
+  reschedule(edit @expiries, key, docket.serial, expiry, docket.expiry(@idle_limit))
   breaches
+}
+
+// Moves a key from one time in a schedule to another. A time of none means that it isn't there.
+fn reschedule<K: Owned + Copy>(
+  edit schedule: SortedMap<(Moment, Int), K>,
+  key: K,
+  serial: Int,
+  from: Moment?,
+  to: Moment?,
+) {
+  if from == to { return }
+  if from is some(at) { _ = schedule.remove((at, serial)) }
+  if to is some(at) { _ = schedule.put((at, serial), key) }
 }
 
 // The breaches all have the same date, so they're returned in the order of ties.
@@ -359,7 +405,11 @@ fn Docket.step<Event: Owned, C: Owned, K: Owned + Copy>(
     breaches.append(named(key, check.name, outcome.breached))
   }
 
-  if step is :event(_) { @event_count += 1 }
+  if step is :event(sighting) {
+    @event_count += 1
+    @latest_event_at = sighting.at
+  }
+
   if step is :end(_) { @casebooks = [] }
   @alarm = @next_alarm()
   breaches.sort_by_int(breach => breach.opened_by.position)
@@ -395,6 +445,16 @@ fn Docket.next_alarm(self) -> Moment? {
   var alarm: Moment? = none
   for casebook in @casebooks { alarm = earlier(alarm, casebook.next_alarm()) }
   alarm
+}
+
+// The key is cleared once the clock is past this time. It has none while a case is open, since
+// dropping that case could lose a breach, and closing it could report one that isn't.
+fn Docket.expiry(self, idle_limit: Duration?) -> Moment? {
+  limit = try idle_limit
+  if @casebooks.any(casebook => casebook.open_count() > 0) { return none }
+
+  // A sum is clamped at the last Moment. The clock can't pass that, so this stays exact.
+  @latest_event_at + limit
 }
 
 fn Counts.add<Event: Owned>(edit self, outcome: Outcome<Event>) {

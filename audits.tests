@@ -1,9 +1,10 @@
-import ./rules { always, any_of, eventually, holds, negate, since, until, within }
+import ./rules { always, any_of, eventually, holds, negate, once, since, until, within }
 import ./tests/model { entries_of, second }
-import ./tests/scripted { Note, NoteAudit, audit_for, describe_evidence }
+import ./tests/scripted { Note, NoteAudit, audit_for, describe_evidence, limited_audit }
 
 const ann = 1
 const bo = 2
+const cy = 3
 
 // r is a request, and a is an answer.
 fn reply() -> Check<Char> {
@@ -190,4 +191,127 @@ test "finishing settles every case, and then only new keys open any" {
   expect audit.finish().is_empty() and audit.counts("reply") == Counts { opened: 2, breached: 2 }
   expect audit.live_keys() == [ann, bo] and listed(audit.open_cases(ann)) == ""
   expect audit.close(ann) is some([]) and audit.retire(bo) is some([])
+}
+
+test "a key is cleared once the clock is more than the limit past its latest event" {
+  var audit = limited_audit([reply()], 60s)
+  expect play(edit audit, ann, "0r 1a").is_empty()
+  expect audit.advance(second(61)).is_empty() and audit.live_keys() == [ann]
+  expect audit.advance(second(61) + 1us).is_empty() and audit.live_keys().is_empty()
+  expect audit.open_cases(ann) is none and audit.close(ann) is none and audit.retire(ann) is none
+  expect audit.counts("reply") == Counts { opened: 1, kept: 1 }
+}
+
+test "an event that meets no trigger keeps its key live, and clears idle ones" {
+  var audit = limited_audit([reply()], 60s)
+  for (key, script) in [(ann, "0a"), (bo, "10a"), (ann, "50a"), (cy, "71a")] {
+    expect play(edit audit, key, script).is_empty()
+  }
+
+  expect audit.live_keys() == [ann, cy]
+}
+
+// Ann's latest event is at 1 and Bo's is at 50. Then they both request at `at`, and get no answer.
+fn breaches_after_pause(at: Int) -> List<Text> {
+  var audit = limited_audit([reply()], 60s)
+  for (key, script) in [(ann, "0r 1a"), (bo, "50a")] {
+    expect play(edit audit, key, script).is_empty()
+  }
+
+  for key in [ann, bo] { expect play(edit audit, key, "{at}r").is_empty() }
+  described(audit.advance(second(106)))
+}
+
+test "an idle key's own event finds it cleared, and starts it at position 0 and last in order" {
+  expect breaches_after_pause(100) == [
+    "key 2, reply #1 at 105: 100r, deadline 105 from 100r",
+    "key 1, reply #0 at 105: 100r, deadline 105 from 100r",
+  ]
+
+  expect breaches_after_pause(61) == [
+    "key 1, reply #2 at 66: 61r, deadline 66 from 61r",
+    "key 2, reply #1 at 66: 61r, deadline 66 from 61r",
+  ]
+}
+
+test "neither a breach nor a refused event keeps a key live" {
+  var audit = limited_audit([reply()], 60s)
+  expect play(edit audit, ann, "0r").is_empty()
+  expect described(audit.advance(second(50))) == ["key 1, reply #0 at 5: 0r, deadline 5 from 0r"]
+  expect play(edit audit, ann, "40a") fails Backdated { .. }
+  expect audit.advance(second(61)).is_empty() and audit.live_keys().is_empty()
+  expect audit.counts("reply") == Counts { opened: 1, breached: 1 }
+}
+
+test "an event that a finished key ignores keeps it live, and once cleared it opens cases again" {
+  var audit = limited_audit([reply()], 60s)
+  expect play(edit audit, ann, "0a").is_empty() and audit.finish().is_empty()
+  expect play(edit audit, ann, "30r").is_empty() and audit.counts("reply") == Counts {}
+  expect audit.advance(second(90)).is_empty() and audit.live_keys() == [ann]
+  expect play(edit audit, ann, "91r").is_empty() and listed(audit.open_cases(ann)) == "reply #0"
+}
+
+test "a limit of zero or less is refused, and so is a repeated name beside a good limit" {
+  expect limited_audit([reply()], 0s) fails UnusableLimit { limit: 0s }
+  expect limited_audit([reply()], -1s) fails UnusableLimit { limit: -1s }
+  expect limited_audit([reply(), reply()], 1us) fails RepeatedName { name: "reply" }
+  expect "{UnusableLimit { limit: -1s }}" == "an idle limit has to be above zero, and -1s isn't"
+}
+
+test "with no limit, no key is cleared" {
+  var audit = audit_for([reply()])
+  expect play(edit audit, ann, "0a").is_empty()
+  expect audit.advance(second(0) + 365 * 24h).is_empty() and audit.live_keys() == [ann]
+}
+
+test "an idle key stays until its deadline, and is cleared by the call that reports its breach" {
+  var audit = limited_audit([reply()], 2s)
+  expect play(edit audit, ann, "0r").is_empty()
+  if each(true, false) {
+    expect audit.advance(second(5)).is_empty() and listed(audit.open_cases(ann)) == "reply #0"
+  }
+
+  expect described(audit.advance(second(6))) == ["key 1, reply #0 at 5: 0r, deadline 5 from 0r"]
+  expect audit.live_keys().is_empty()
+  expect audit.counts("reply") == Counts { opened: 1, breached: 1 }
+}
+
+test "an idle key with an open case can still be answered, and doesn't hold up other keys" {
+  var audit = limited_audit([reply(), answered()], 60s)
+  _ = play(edit audit, ann, "0r") + play(edit audit, bo, "10a")
+  expect audit.advance(second(1000)).is_empty() and audit.live_keys() == [ann]
+  expect play(edit audit, ann, "1000ar 1000r").is_empty()
+  expect listed(audit.open_cases(ann)) == "reply #2, answered #2"
+  expect audit.counts("answered") == Counts { opened: 3, kept: 2, open: 1 }
+}
+
+test "finishing leaves an idle key live, and the next call clears it" {
+  var audit = limited_audit([answered()], 60s)
+  expect play(edit audit, ann, "0r").is_empty() and audit.advance(second(99)).is_empty()
+  expect described(audit.finish()) == ["key 1, answered #0 at 99: 0r, end 99"]
+  expect audit.live_keys() == [ann]
+  expect audit.advance(second(99)).is_empty() and audit.live_keys().is_empty()
+}
+
+test "a key that's closed or retired leaves no expiry to clear it after it starts again" {
+  var audit = limited_audit([reply()], 60s)
+  for key in [ann, bo] { _ = play(edit audit, key, "0a") }
+  expect audit.close(ann) is some([]) and audit.retire(bo) is some([])
+  for key in [ann, bo] { _ = play(edit audit, key, "30a") }
+  expect audit.advance(second(90)).is_empty() and audit.live_keys() == [ann, bo]
+}
+
+test "a cleared key has no past to look back on" {
+  // p is paid, and s is shipped.
+  var audit = limited_audit([Check { name: "paid", trigger: 's', rule: once(holds('p')) }], 60s)
+  expect play(edit audit, ann, "0p 60s").is_empty()
+  expect play(edit audit, ann, "121s") == ["key 1, paid #0 at 121: 121s"]
+}
+
+test "idleness is exact where the limit reaches the last moment, or past it" {
+  last = Moment.epoch() + Duration.from_seconds(Int.max_value())
+  var audit = limited_audit([reply()], last - second(0))
+  expect audit.observe(second(0) - 1us, Note { key: ann, word: "a" }).is_empty()
+  expect play(edit audit, bo, "0a").is_empty() and play(edit audit, cy, "1a").is_empty()
+  expect audit.advance(last).is_empty() and audit.live_keys() == [bo, cy]
 }

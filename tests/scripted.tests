@@ -16,6 +16,10 @@ fn key_of(note: Note) -> Int { note.key }
 pub fn monitor_for(rule: Rule<Char>) -> NoteMonitor { Monitor.new(rule, has_letter, key_of) }
 pub fn audit_for(checks: [Check<Char>]) -> NoteAudit { Audit.new(checks, has_letter, key_of) }
 
+pub fn limited_audit(checks: [Check<Char>], limit: Duration) -> NoteAudit {
+  Audit.with_idle_limit(checks, has_letter, key_of, limit)
+}
+
 // Gives a key the events in a script such as "0a 3 5ab".
 pub fn play(edit monitor: NoteMonitor, key: Int, script: Str) -> List<Report<Note, Int>> {
   var reports = List<Report<Note, Int>>()
