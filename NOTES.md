@@ -4,7 +4,8 @@
 1. Should an idle key be cleared while it still has open cases? The ticket on idle keys makes no
    exception for one, but rule 7 outranks it. Dropping those cases would lose breaches, and closing
    them would report cases that could still be kept. So for now the key stays until they're settled.
-   A case with no deadline can thus keep its key live until the user closes or retires it.
+   A case with no deadline can thus keep its key live until the user closes or retires it. The other
+   choices are to count such cases as dropped, or to refuse a limit that a case could outlast.
 2. Should a limit be refused if a check looks back further than it? A cleared key starts afresh, as
    that ticket says, so `once` and `since` no longer see its earlier events. That can make a breach,
    or hide one. For now any limit above zero is accepted, and README.md warns of this.
@@ -51,8 +52,8 @@
 In an audit:
 - Each event opens one case for each check whose trigger it meets. The case asks whether the rule is
   true at that event, given the key's whole history. A breach ends only its own case.
-- Breaches come oldest first. Ties go by the order in which keys started, then the opening event's
-  position, then the order of the checks. Live keys and open cases are listed in that order too.
+- Breaches come oldest first. Ties go by the order in which keys started, then the order of the
+  opening events, then that of the checks. Live keys and open cases are listed in that order too.
 - A key starts at its first event, even one that meets no trigger.
 - Closing a key settles its open cases, and retiring it counts them as dropped. Both forget the key,
   but not its part of the counts. For a key that isn't live, they say so and change nothing.
@@ -62,7 +63,9 @@ In an audit:
   met no trigger or was ignored. A limit of zero or less is refused with an error that gives it.
 - `observe` and `advance` settle the deadlines that have elapsed, and then clear each idle key that
   has no open case. Only then does `observe` give the event to its key. No other call clears a key.
-- An idle key with an open case stays live, and its next event carries on from where it was.
+- An idle key with an open case stays live. Its next event still starts it afresh, at position 0 and
+  last in the order of keys, as rule 9 needs. Only the checks that have an open case carry on, with
+  their cases and their past. So two open cases of one check can have the same position.
 - A cleared key is forgotten as a retired one is, so its history begins again at its next event.
 - Clearing doesn't go through the keys that stay, whether or not they're idle.
 - A repeated name is refused with an error that gives it. Names are compared exactly. If several are

@@ -144,7 +144,8 @@ pub fn Audit.new(
 
 // Makes an audit that clears idle keys away. A key is idle once the clock is more than `limit` past
 // its latest event. It's cleared as soon as it also has no open case, and its next event starts it
-// afresh, with no past for `once` or `since` to see.
+// afresh, with no past for `once` or `since` to see. If that event comes while a case is still
+// open, that case's check keeps its cases and its past.
 pub fn Audit.with_idle_limit(
   checks: [Check<Condition>],
   take meets: fn(Event, Condition) -> Bool,
@@ -173,7 +174,8 @@ pub fn Audit.live_keys(self) -> List<K> {
   keys
 }
 
-// By position, and then in the order of the checks. Returns none for a key that isn't live.
+// In the order of their opening events, and then of the checks. Returns none for a key that isn't
+// live.
 pub fn Audit.open_cases(self, key: K) -> List<OpenCase<Event>>? {
   claim (result is none) == not @live.has(key)
 
@@ -184,13 +186,13 @@ pub fn Audit.open_cases(self, key: K) -> List<OpenCase<Event>>? {
     }
   }
 
-  cases.sort_by_int(case => case.opened_by.position)
+  cases.sort_by(case => order_of(case.opened_by))
   cases
 }
 
 // Advances the clock to `at`, and then gives the event to its key. Returns the new breaches for any
-// key, oldest first. Ties go by the order in which keys started, then the opening event's position,
-// and then the order of the checks. Events may share a time.
+// key, oldest first. Ties go by the order in which keys started, then the order of the opening
+// events, and then the order of the checks. Events may share a time.
 pub fn Audit.observe(edit self, at: Moment, take event: Event) -> List<Breach<Event, K>>
     fails Backdated {
   claim fails == (old @now is some(now) and at < now)
@@ -206,7 +208,7 @@ pub fn Audit.observe(edit self, at: Moment, take event: Event) -> List<Breach<Ev
 
   var breaches = @advance(at)
   key = @key_of(event)
-  if not @live.has(key) { @start(key, at) }
+  if not @live.has(key) { @start(key, at) } else if @is_idle(key) { @restart(key) }
   sighting = Frozen.of(Sighting { position: @live[key].event_count, at, event })
   breaches.append(@step(key, :event(sighting)))
   breaches
@@ -325,6 +327,31 @@ fn Audit.start(edit self, key: K, at: Moment) {
   @next_serial += 1
 }
 
+fn Audit.is_idle(self, key: K) -> Bool {
+  @idle_limit is some(limit)
+    and @now is some(now)
+    and @live.get(key) is some(docket)
+    and now - docket.latest_event_at > limit
+}
+
+// Starts afresh an idle key that its open cases have kept live. Each check that has none has to see
+// just what it would if the key had been cleared, or one check would affect another.
+fn Audit.restart(edit self, key: K) {
+  edit docket = @live[key]
+  reschedule(edit @alarms, key, docket.serial, docket.alarm, none)
+  docket.restart(@next_serial, @checks)
+  reschedule(edit @alarms, key, docket.serial, none, docket.alarm)
+  @next_serial += 1
+}
+
+fn Docket.restart<Event: Owned, C: Owned>(edit self, serial: Int, checks: [PlannedCheck<C>]) {
+  @serial = serial
+  @event_count = 0
+  for i, edit casebook in @casebooks {
+    if casebook.open_count() == 0 { casebook = Casebook<Event>.new(checks[i].plan) }
+  }
+}
+
 type Step<Event: Owned> = alarm | event(Frozen<Sighting<Event>>) | end(Moment)
 
 // Moves a live key's cases on, and sets its next alarm and its expiry.
@@ -412,7 +439,7 @@ fn Docket.step<Event: Owned, C: Owned, K: Owned + Copy>(
 
   if step is :end(_) { @casebooks = [] }
   @alarm = @next_alarm()
-  breaches.sort_by_int(breach => breach.opened_by.position)
+  breaches.sort_by(breach => order_of(breach.opened_by))
   breaches
 }
 
@@ -437,6 +464,11 @@ fn named<Event: Owned, K: Owned + Copy>(
   }
 
   cases.map(case => Breach { key, check, opened_by: case.opened_by, witness: case.witness })
+}
+
+// Positions alone won't do, since a case can stay open while its key starts afresh.
+fn order_of<Event: Owned>(sighting: Sighting<Event>) -> (Moment, Int) {
+  (sighting.at, sighting.position)
 }
 
 fn Docket.next_alarm(self) -> Moment? {

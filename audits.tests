@@ -281,8 +281,34 @@ test "an idle key with an open case can still be answered, and doesn't hold up o
   _ = play(edit audit, ann, "0r") + play(edit audit, bo, "10a")
   expect audit.advance(second(1000)).is_empty() and audit.live_keys() == [ann]
   expect play(edit audit, ann, "1000ar 1000r").is_empty()
-  expect listed(audit.open_cases(ann)) == "reply #2, answered #2"
+  expect listed(audit.open_cases(ann)) == "reply #1, answered #1"
   expect audit.counts("answered") == Counts { opened: 3, kept: 2, open: 1 }
+}
+
+test "one check's open case doesn't keep an idle key's past, position or order for another check" {
+  // p is paid, and s is shipped.
+  paid = Check { name: "paid", trigger: 's', rule: eventually(once(holds('p')), within(5s)) }
+  var audit = limited_audit(if each(true, false) { [paid, answered()] } else { [paid] }, 60s)
+  for (key, script) in [(ann, "0pr"), (bo, "50x"), (ann, "100s"), (bo, "100s")] {
+    expect play(edit audit, key, script).is_empty()
+  }
+
+  expect described(audit.advance(second(106))) == [
+    "key 2, paid #1 at 105: 100s, deadline 105 from 100s",
+    "key 1, paid #0 at 105: 100s, deadline 105 from 100s",
+  ]
+}
+
+test "a case that's open when its key starts afresh keeps its deadline, and stays ahead in ties" {
+  var audit = limited_audit([reply(), answered()], 2s)
+  expect play(edit audit, ann, "0x 0r 3r").is_empty()
+  expect listed(audit.open_cases(ann)) == "reply #1, answered #1, reply #0, answered #0"
+  expect described(audit.advance(second(6))) == ["key 1, reply #1 at 5: 0r, deadline 5 from 0r"]
+  expect described(audit.finish()) == [
+    "key 1, answered #1 at 6: 0r, end 6",
+    "key 1, reply #0 at 6: 3r, end 6",
+    "key 1, answered #0 at 6: 3r, end 6",
+  ]
 }
 
 test "finishing leaves an idle key live, and the next call clears it" {

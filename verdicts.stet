@@ -16,7 +16,8 @@ pub type Evidence<Event: Owned> =
   | deadline(at: Moment, opened_by: Frozen<Sighting<Event>>)
   | end_of_stream(at: Moment)
 
-// An event as a monitor saw it. Its position counts its own key's events, from 0.
+// An event as a monitor saw it. Its position counts its own key's events, from 0 each time that the
+// key starts.
 pub data Sighting<Event: Owned> { position: Int, at: Moment, event: Event }
 
 pub fn Evidence.at(self) -> Moment {

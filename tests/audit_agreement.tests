@@ -7,7 +7,7 @@ import ../monitors { Backdated }
 import ./justification { expect_breach_justified }
 import ./model { Entry, History }
 import ./samples { meets, random_gap, random_lasting_rule, random_odds, random_word }
-import ./scripted { Note, NoteAudit, audit_for }
+import ./scripted { Note, NoteAudit, audit_for, limited_audit }
 
 const key_count = 3
 
@@ -53,8 +53,11 @@ fn random_calls(edit rng: Rng, count: Size) -> List<Call> {
   })
 }
 
-fn started_audit(checks: [Check<Char>]) -> NoteAudit {
-  var audit = audit_for(checks)
+// These are shorter than some of the rules' windows, and longer than others.
+fn random_limit(edit rng: Rng) -> Duration { [1us, 1s, 2s, 3s, 5s, 8s][rng.below(6)] }
+
+fn started_audit(checks: [Check<Char>], limit: Duration?) -> NoteAudit {
+  var audit = if limit is some(length) { limited_audit(checks, length) } else { audit_for(checks) }
   _ = audit.advance(Moment.epoch())
   audit
 }
@@ -77,7 +80,7 @@ test "breaches, open cases and counts agree with the model after every call" (se
   for _ in 0..3 {
     checks = random_checks(edit rng)
     counts = List.filled(checks.size, Counts {})
-    var trial = Trial { checks, audit: started_audit(checks), counts }
+    var trial = Trial { checks, audit: started_audit(checks, none), counts }
     for call in random_calls(edit rng, rng.between(0, 60)) + [Call.finish] {
       trial.make(call)
       trial.check_state()
@@ -88,7 +91,9 @@ test "breaches, open cases and counts agree with the model after every call" (se
 test "a check's breaches and counts are the same as if it were alone" (seed: Int) {
   var rng = random.new(seed)
   checks = random_checks(edit rng)
-  var audit = started_audit(checks), alone = checks.map(check => started_audit([check]))
+  limit = each(none, some(random_limit(edit rng)))
+  var audit = started_audit(checks, limit)
+  var alone = checks.map(check => started_audit([check], limit))
   for call in random_calls(edit rng, 200) + [Call.finish] {
     breaches = breaches_from(edit audit, call)
     for i, check in checks {
@@ -102,7 +107,8 @@ test "a check's breaches and counts are the same as if it were alone" (seed: Int
 test "a key's breaches are the same as if the other keys' events were silence" (seed: Int) {
   var rng = random.new(seed)
   checks = random_checks(edit rng)
-  var audit = started_audit(checks), alone = started_audit(checks)
+  limit = each(none, some(random_limit(edit rng)))
+  var audit = started_audit(checks, limit), alone = started_audit(checks, limit)
   for call in random_calls(edit rng, 200) + [Call.finish] {
     own_call = if call is :observe(at, note) and note.key != 0 { Call.advance(at) } else { call }
     expect breaches_from(edit audit, call).filter(breach => breach.key == 0)
