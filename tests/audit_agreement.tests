@@ -4,6 +4,7 @@ import random { Rng }
 
 import ../audits { Breach, Check, Counts, OpenCase }
 import ../monitors { Backdated }
+import ../verdicts { Evidence, Sighting, Witness }
 import ./justification { expect_breach_justified }
 import ./model { Entry, History }
 import ./samples { meets, random_gap, random_lasting_rule, random_odds, random_word }
@@ -14,13 +15,23 @@ const key_count = 3
 type Call = observe(Moment, Note) | advance(Moment) | close(Int) | retire(Int) | finish
 
 // `check` is a position in the list of checks.
-data Case { key: Int, position: Int, check: Int }
+data Case { key: Int, at: Moment, position: Int, check: Int }
 
 // A live key. Its open cases are in the order that they were opened.
-data Known { key: Int, entries: List<Entry> = [], open: List<Case> = [], has_ended: Bool = false }
+data Known {
+  key: Int,
+  latest_at: Moment,
+  pasts: List<List<Seen>>,  // The events that each check knows of.
+  next_position: Int = 0,
+  open: List<Case> = [],
+  has_ended: Bool = false,
+}
+
+data Seen { position: Int, entry: Entry }
 
 type Trial {
   checks: List<Check<Char>>,
+  limit: Duration?,
   audit: NoteAudit,
   now: Moment = Moment.epoch(),
   keys: List<Known> = [],  // In the order that they started.
@@ -77,10 +88,12 @@ fn breaches_from(edit audit: NoteAudit, call: Call) -> List<Breach<Note, Int>> {
 
 test "breaches, open cases and counts agree with the model after every call" (seed: Int) {
   var rng = random.new(seed)
+  has_limit = each(false, true)
   for _ in 0..3 {
     checks = random_checks(edit rng)
     counts = List.filled(checks.size, Counts {})
-    var trial = Trial { checks, audit: started_audit(checks, none), counts }
+    limit: Duration? = if has_limit { random_limit(edit rng) } else { none }
+    var trial = Trial { checks, limit, audit: started_audit(checks, limit), counts }
     for call in random_calls(edit rng, rng.between(0, 60)) + [Call.finish] {
       trial.make(call)
       trial.check_state()
@@ -121,14 +134,13 @@ fn Trial.make(edit self, call: Call) {
     :observe(at, note) if at < @now => expect @audit.observe(at, note) fails Backdated { .. }
     :advance(to) if to < @now => expect @audit.advance(to) fails Backdated { .. }
     :observe(at, note) => {
-      @now = at
+      breaches = @audit.observe(at, note)
+      from_silence = breaches.count(breach => breach.witness.decided_at < at)
+      @pass_time(at, breaches[..from_silence])
       @add_event(note)
-      @settle(@audit.observe(at, note))
+      @settle(breaches[from_silence..])
     }
-    :advance(to) => {
-      @now = to
-      @settle(@audit.advance(to))
-    }
+    :advance(to) => @pass_time(to, @audit.advance(to))
     :close(key) => if @place_of(key) is some(place) {
       @keys[place].has_ended = true
       @settle(@audit.close(key) else panic("the key is live"))
@@ -151,19 +163,46 @@ fn Trial.make(edit self, call: Call) {
 
 fn Trial.place_of(self, key: Int) -> Int? { @keys.find_where(known => known.key == key) }
 
-fn Trial.add_event(edit self, note: Note) {
-  if @place_of(note.key) is none { @keys.push(Known { key: note.key }) }
-  place = @place_of(note.key) else panic("the key has started")
-  edit known = @keys[place]
-  if known.has_ended { return }
+fn Known.is_idle(self, now: Moment, limit: Duration?) -> Bool {
+  limit is some(length) and now - @latest_at > length
+}
 
-  for i, check in @checks {
-    if check.trigger is some(letter) and not meets(note.word, letter) { continue }
-    known.open.push(Case { key: note.key, position: known.entries.size, check: i })
-    @counts[i].opened += 1
+fn Trial.pass_time(edit self, to: Moment, take breaches: List<Breach<Note, Int>>) {
+  @now = to
+  @settle(breaches)
+  @keys.retain(known => not known.is_idle(to, @limit) or not known.open.is_empty())
+}
+
+// The key goes last, and keeps only its open cases, and the past of each check that has one.
+fn Trial.start_afresh(edit self, key: Int) {
+  var fresh = Known { key, latest_at: @now, pasts: List.filled(@checks.size, List<Seen>()) }
+  if @place_of(key) is some(place) {
+    idle = @keys.remove(place)
+    fresh.open = idle.open
+    for case in idle.open { fresh.pasts[case.check] = idle.pasts[case.check] }
   }
 
-  known.entries.push(Entry { at: @now, word: note.word })
+  @keys.push(fresh)
+}
+
+fn Trial.add_event(edit self, note: Note) {
+  if not @keys.any(known => known.key == note.key and not known.is_idle(@now, @limit)) {
+    @start_afresh(note.key)
+  }
+
+  place = @place_of(note.key) else panic("the key has started")
+  edit known = @keys[place]
+  known.latest_at = @now
+  if known.has_ended { return }
+
+  position = copy known.next_position
+  known.next_position += 1
+  for i, check in @checks {
+    known.pasts[i].push(Seen { position, entry: Entry { at: @now, word: note.word } })
+    if check.trigger is some(letter) and not meets(note.word, letter) { continue }
+    known.open.push(Case { key: note.key, at: @now, position, check: i })
+    @counts[i].opened += 1
+  }
 }
 
 // Settles the cases that the model now can. The false ones have to be just those that were
@@ -171,20 +210,25 @@ fn Trial.add_event(edit self, note: Note) {
 fn Trial.settle(edit self, take breaches: List<Breach<Note, Int>>) {
   var expected = List<(Moment, Case)>()
   for edit known in @keys {
-    history = History { entries: known.entries, now: @now, has_ended: known.has_ended }
-    truths = @checks.map(check => history.truths(check.rule))
+    histories = known.pasts.map(past => {
+      History { entries: past.map(seen => seen.entry), now: @now, has_ended: known.has_ended }
+    })
+
+    truths = List.filled_by(@checks.size, i => histories[i].truths(@checks[i].rule))
     for case in replace(edit known.open, []) {
-      match truths[case.check][case.position] {
+      past = known.pasts[case.check]
+      index = index_in(past, case.at, case.position)
+      match truths[case.check][index] {
         :unknown => known.open.push(case)
         :yes => @counts[case.check].kept += 1
         :no => {
           @counts[case.check].breached += 1
           breach = breaches.first_where(each => case_of(each, @checks) == case)
             else panic("{case} wasn't reported")
-          entry = known.entries[case.position]
-          expect breach.opened_by.at == entry.at and breach.opened_by.event.word == entry.word
+          expect breach.opened_by.event.word == past[index].entry.word
           rule = @checks[case.check].rule
-          expect_breach_justified(breach.witness, rule, case.key, case.position, history)
+          witness = numbered_by(past, breach.witness)
+          expect_breach_justified(witness, rule, case.key, index, histories[case.check])
           expected.push((breach.witness.decided_at, case))
         }
       }
@@ -196,9 +240,29 @@ fn Trial.settle(edit self, take breaches: List<Breach<Note, Int>>) {
   expect breaches.map(breach => (breach.witness.decided_at, case_of(breach, @checks))) == expected
 }
 
+fn index_in(past: [Seen], at: Moment, position: Int) -> Int {
+  past.find_where(seen => seen.entry.at == at and seen.position == position)
+    else panic("the check knows of no event #{position} at {at}")
+}
+
+// Replaces each position with the event's index in `past`, which may span several fresh starts.
+fn numbered_by(past: [Seen], witness: Witness<Note>) -> Witness<Note> {
+  evidence = witness.evidence.map(item => match item {
+    :event(seen) => Evidence<Note>.event(renumbered(past, seen))
+    :deadline(at, seen) => Evidence<Note>.deadline(at, renumbered(past, seen))
+    :end_of_stream(_) => item
+  })
+
+  Witness { decided_at: witness.decided_at, evidence }
+}
+
+fn renumbered(past: [Seen], seen: Sighting<Note>) -> Frozen<Sighting<Note>> {
+  Frozen.of(Sighting { ..seen, position: index_in(past, seen.at, seen.position) })
+}
+
 fn case_of(breach: Breach<Note, Int>, checks: [Check<Char>]) -> Case {
   check = checks.find_where(each => each.name == breach.check) else panic("no check has that name")
-  Case { key: breach.key, position: breach.opened_by.position, check }
+  Case { key: breach.key, at: breach.opened_by.at, position: breach.opened_by.position, check }
 }
 
 fn Trial.check_state(self) {
@@ -215,7 +279,5 @@ fn Trial.check_listing(self, key: Int, listing: List<OpenCase<Note>>?) {
   cases = listing else return
   known = @keys[@place_of(key) else never]
   expect cases.map(case => (case.check, case.opened_by.position, case.opened_by.at))
-    == known.open.map(
-      case => (@checks[case.check].name, case.position, known.entries[case.position].at)
-    )
+    == known.open.map(case => (@checks[case.check].name, case.position, case.at))
 }
