@@ -1,11 +1,12 @@
-// Runs long streams through a built audit. Fails if its memory grows with settled cases, or if an
-// event's cost grows with the open ones.
+// Runs long streams through a built audit. Fails if its memory grows with settled cases or cleared
+// keys, or if an event's cost grows with the open cases or the live keys.
 import unix { Process }
 
 import ../audits { Audit, Check, Counts }
 import ../rules { Rule, all_of, always, any_of, between, eventually, holds, negate, until, within }
 
 const long_stream = 1_000_000
+const client_count = 500_000
 
 // Keeping even 8 bytes for each case of a long stream would go over this.
 const flat_limit = 6_000_000
@@ -40,10 +41,13 @@ fn main() {
   run_behind_old_case(always(holds(Kind.request).implies(eventually(missing()))))
   run_bursts()
   run_passing_keys()
+  run_silent_clients(reply(), 60s, :answer, 61)
   used = peak_memory() - baseline
   Console.print("with few cases open at a time: peak {used / 1000} KB")
   if used > flat_limit { fail Failed { why: "memory grew with the settled cases" } }
 
+  run_silent_clients(reply(), 100_000s, :answer, 100_001)
+  run_silent_clients(answered(), 60s, :missing, client_count)
   run_one_answer_to_all()
   compare_costs("a deadline", window => eventually(missing(), within(window)))
   compare_costs("a late window", window => {
@@ -101,6 +105,29 @@ fn run_passing_keys() {
   expect_counts(audit, "reply", Counts { opened: 300_000, breached: 150_000, dropped: 150_000 })
 }
 
+// A client comes each second, requests, has one more event, and is never heard from again. Unless
+// that was an answer, its case stays open, so the idle keys pile up.
+fn run_silent_clients(check: Check<Kind>, limit: Duration, last: Kind, expected_live: Int) {
+  started = cpu_micros()
+  var audit = Audit.with_idle_limit([check], is_kind, key_of, limit), reported = 0
+  for key in 0..client_count {
+    for kind in [Kind.request, last] {
+      reported += audit.observe(second(key), Event { key, kind }).size
+    }
+  }
+
+  kept = if last == :answer { client_count } else { 0 }
+  expect_counts(audit, check.name, Counts { opened: client_count, kept, open: client_count - kept })
+  if reported != 0 { fail Failed { why: "{reported} breaches were reported" } }
+
+  live = audit.live_keys().size
+  if live != expected_live {
+    fail Failed { why: "{live} keys are live, and not {expected_live}" }
+  }
+
+  expect_only_seconds("500,000 clients, of whom {live} stay live", started)
+}
+
 fn run_one_answer_to_all() {
   started = cpu_micros()
   var audit = Audit.new([reply(), answered()], is_kind, key_of), reported = 0
@@ -114,8 +141,12 @@ fn run_one_answer_to_all() {
   expect_counts(audit, "answered", Counts { opened: 200_000, kept: 200_000 })
   if reported != 199_995 { fail Failed { why: "{reported} breaches were reported" } }
 
+  expect_only_seconds("200,000 requests and one answer", started)
+}
+
+fn expect_only_seconds(name: Str, started: Int) {
   taken = Duration.from_ms((cpu_micros() - started) / 1000)
-  Console.print("200,000 requests and one answer: {taken}")
+  Console.print("{name}: {taken}")
   if taken > 10s { fail Failed { why: "that should take seconds at most" } }
 }
 
