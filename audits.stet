@@ -88,6 +88,21 @@ pub type Audit<Event: Owned, Condition: Owned + Copy, K: Key + Owned + Copy> {
       and docket.serial == entry.key.1
   }
 
+  // `expiries` has each key's expiry, and nothing else.
+  claim @expiries.is_valid()
+  claim every key, docket in @live {
+    if docket.expiry(@idle_limit) is some(at) { @expiries.get((at, docket.serial)) == key }
+  }
+
+  claim every entry in @expiries.entries() {
+    @live.get(entry.value) is some(docket)
+      and docket.expiry(@idle_limit) == entry.key.0
+      and docket.serial == entry.key.1
+  }
+
+  claim if @idle_limit is some(limit) { limit > 0s }
+  claim every pub method { @idle_limit == old @idle_limit }
+
 type PlannedCheck<Condition: Owned> { name: Text, trigger: Condition?, plan: Plan<Condition> }
 
 // One key's cases. Each check has its own casebook, so that no check can affect another.
@@ -112,6 +127,8 @@ pub fn Audit.new(
   claim if succeeds {
     result.live.is_empty() and every counts in result.tallies { counts == Counts {} }
   }
+
+  claim if succeeds { result.idle_limit is none }
 
   var names = Set<Text>()
   for at, check in checks {
@@ -152,6 +169,17 @@ pub fn Audit.with_idle_limit(
   take key_of: fn(Event) -> K,
   limit: Duration,
 ) -> Audit<Event, Condition, K> fails RepeatedName | UnusableLimit {
+  claim succeeds
+    == (limit > 0s and every i in 0..checks.size {
+      every j in 0..i { checks[i].name != checks[j].name }
+    })
+
+  claim if succeeds {
+    result.live.is_empty() and every counts in result.tallies { counts == Counts {} }
+  }
+
+  claim if succeeds { result.idle_limit == limit }
+
   if limit <= 0s { fail UnusableLimit { limit } }
 
   Audit { ..Audit.new(checks, meets, key_of), idle_limit: limit }
@@ -204,7 +232,8 @@ pub fn Audit.observe(edit self, at: Moment, take event: Event) -> List<Breach<Ev
 
   // To every other key, an event is the same as silence until then.
   claim if succeeds { @differs_only_at(@key_of(old event), advanced(old self, at)) }
-  claim if succeeds { @live.has(@key_of(old event)) }
+  claim if succeeds { @has_taken_event(@key_of(old event), at, old self) }
+  claim @has_dropped_none(old self)
 
   var breaches = @advance(at)
   key = @key_of(event)
@@ -225,10 +254,16 @@ pub fn Audit.advance(edit self, to: Moment) -> List<Breach<Event, K>> fails Back
     identical(self, old self)
   }
 
-  // Every alarm that was due has gone off, and a key that had none is just as it was.
+  // Every alarm that was due has gone off, and a key that had none is cleared or just as it was.
   claim @differs_only_where_due(to, old self)
   claim if succeeds {
     every key: K { not @is_due(key, to) }
+  }
+
+  // Only idle keys are cleared, and no case is lost with one. Any that stays has an open case.
+  claim @has_cleared_only_idle(to, old self) and @has_dropped_none(old self)
+  claim if succeeds {
+    every key, docket in @live { not @is_idle_by(key, to) or docket.has_open_case() }
   }
 
   if @now is some(now) and to < now { fail Backdated { at: to, now } }
@@ -237,12 +272,18 @@ pub fn Audit.advance(edit self, to: Moment) -> List<Breach<Event, K>> fails Back
   var breaches = List<Breach<Event, K>>()
   while @alarms.first() is some(alarm) and alarm.key.0 < to {
     invariant @differs_only_where_due(to, old self)
+    invariant @has_cleared_only_idle(to, old self) and @has_dropped_none(old self)
 
     key = copy alarm.value
     breaches.append(@step(key, :alarm))
   }
 
   while @expiries.first() is some(expiry) and expiry.key.0 < to {
+    invariant @differs_only_where_due(to, old self)
+    invariant @has_cleared_only_idle(to, old self) and @has_dropped_none(old self)
+    invariant @has_counted(breaches, old self)
+    invariant every key: K { not @is_due(key, to) }
+
     key = copy expiry.value
     @forget(key)
   }
@@ -289,11 +330,15 @@ pub fn Audit.finish(edit self) -> List<Breach<Event, K>> {
   claim @has_counted(result, old self) and @now == old @now
   claim every key: K { @live.has(key) == (old @live).has(key) }
   claim every _, docket in @live { docket.casebooks.is_empty() }
+  claim every key, docket in @live { docket.has_seen_the_same((old @live)[key]) }
 
   keys = @live_keys()
   var breaches = List<Breach<Event, K>>()
   for at, key in keys {
     invariant every other in keys[..at] { @live[other].casebooks.is_empty() }
+    invariant every other, docket in @live {
+      (old @live).get(other) is some(earlier) and docket.has_seen_the_same(earlier)
+    }
 
     breaches.append(@end(key))
   }
@@ -308,6 +353,7 @@ fn Audit.end(edit self, key: K) -> List<Breach<Event, K>> {
 // Any cases that are still open are dropped.
 fn Audit.forget(edit self, key: K) {
   claim not @live.has(key) and @differs_only_at(key, old self) and @has_counted([], old self)
+  claim (old @live)[key].has_open_case() or @has_dropped_none(old self)
 
   docket = @live.swap_remove(key) else panic("only a live key is forgotten")
   if docket.alarm is some(at) { _ = @alarms.remove((at, docket.serial)) }
@@ -318,7 +364,7 @@ fn Audit.forget(edit self, key: K) {
 fn Audit.start(edit self, key: K, at: Moment) {
   proved require not @live.has(key)
   claim @live.has(key) and @differs_only_at(key, old self) and @tallies == old @tallies
-  claim @live[key].alarm is none
+  claim @live[key].alarm is none and @is_fresh(key)
 
   casebooks = @checks.map(check => Casebook<Event>.new(check.plan))
   docket = Docket { casebooks, serial: @next_serial, latest_event_at: at }
@@ -337,14 +383,33 @@ fn Audit.is_idle(self, key: K) -> Bool {
 // Starts afresh an idle key that its open cases have kept live. Each check that has none has to see
 // just what it would if the key had been cleared, or one check would affect another.
 fn Audit.restart(edit self, key: K) {
+  proved require @live.get(key) is some(docket) and docket.has_open_case()
+  claim @live.has(key) and @differs_only_at(key, old self) and @tallies == old @tallies
+  claim @live[key].alarm == (old @live)[key].alarm and @is_fresh(key)
+
   edit docket = @live[key]
   reschedule(edit @alarms, key, docket.serial, docket.alarm, none)
+  prove every entry in @alarms.entries() {
+    entry.value != key and (old @alarms).entries().has(entry)
+  }
+
   docket.restart(@next_serial, @checks)
   reschedule(edit @alarms, key, docket.serial, none, docket.alarm)
   @next_serial += 1
 }
 
 fn Docket.restart<Event: Owned, C: Owned>(edit self, serial: Int, checks: [PlannedCheck<C>]) {
+  proved require @casebooks.size <= checks.size and @wakes_by(@alarm)
+  claim @serial == serial and @event_count == 0 and @alarm == old @alarm and @wakes_by(@alarm)
+  claim @casebooks.size == (old @casebooks).size
+  claim every i, casebook in @casebooks {
+    if (old self).open_count(i) > 0 {
+      identical(casebook, (old @casebooks)[i])
+    } else {
+      casebook.open_count() == 0
+    }
+  }
+
   @serial = serial
   @event_count = 0
   for i, edit casebook in @casebooks {
@@ -360,6 +425,7 @@ fn Audit.step(edit self, key: K, step: Step<Event>) -> List<Breach<Event, K>> {
   proved require if step is :event(sighting) { not @is_due(key, sighting.at) }
   claim @live.has(key) and @differs_only_at(key, old self) and @has_counted(result, old self)
   claim if step is :end(_) { @live[key].casebooks.is_empty() }
+  claim @live[key].has_taken(step, (old @live)[key]) and @has_dropped_none(old self)
 
   edit docket = @live[key]
   alarm = copy docket.alarm
@@ -371,13 +437,27 @@ fn Audit.step(edit self, key: K, step: Step<Event>) -> List<Breach<Event, K>> {
 }
 
 // Moves a key from one time in a schedule to another. A time of none means that it isn't there.
-fn reschedule<K: Owned + Copy>(
+fn reschedule<K: Key + Owned + Copy>(
   edit schedule: SortedMap<(Moment, Int), K>,
   key: K,
   serial: Int,
   from: Moment?,
   to: Moment?,
 ) {
+  proved require schedule.is_valid() and if from is some(at) { schedule.get((at, serial)) == key }
+  claim schedule.is_valid() and if to is some(at) { schedule.get((at, serial)) == key }
+  claim every slot: (Moment, Int) {
+    slot.1 == serial or schedule.get(slot) == (old schedule).get(slot)
+  }
+
+  claim every entry in schedule.entries() {
+    if entry.key.1 == serial and to == entry.key.0 {
+      entry.value == key
+    } else {
+      (old schedule).entries().has(entry) and not (entry.key.1 == serial and from == entry.key.0)
+    }
+  }
+
   if from == to { return }
   if from is some(at) { _ = schedule.remove((at, serial)) }
   if to is some(at) { _ = schedule.put((at, serial), key) }
@@ -394,7 +474,8 @@ fn Docket.step<Event: Owned, C: Owned, K: Owned + Copy>(
 ) -> List<Breach<Event, K>> {
   proved require tallies.size == checks.size and @casebooks.size <= checks.size
   proved require has_distinct_names(checks)
-  claim tallies.size == checks.size and @serial == old @serial and @wakes_by(@alarm)
+  claim tallies.size == checks.size and @has_taken(step, old self) and @wakes_by(@alarm)
+  claim every i in 0..checks.size { tallies[i].dropped == (old tallies)[i].dropped }
   claim @casebooks.size == if step is :end(_) { 0 } else { (old @casebooks).size }
   claim every i in 0..checks.size {
     tallies[i].follows((old tallies)[i], @open_count(i) - (old self).open_count(i))
@@ -522,6 +603,27 @@ spec fn Docket.open_count(self, check: Int) -> Int {
   if @casebooks.get(check) is some(casebook) { casebook.open_count() } else { 0 }
 }
 
+spec fn Docket.has_open_case(self) -> Bool {
+  any casebook in @casebooks { casebook.open_count() > 0 }
+}
+
+// The key hasn't had an event since `earlier`, or started afresh.
+spec fn Docket.has_seen_the_same(self, earlier: Docket<Event>) -> Bool {
+  @serial == earlier.serial
+    and @event_count == earlier.event_count
+    and @latest_event_at == earlier.latest_event_at
+}
+
+spec fn Docket.has_taken(self, step: Step<Event>, earlier: Docket<Event>) -> Bool {
+  if step is :event(sighting) {
+    @serial == earlier.serial
+      and @event_count == earlier.event_count + 1
+      and @latest_event_at == sighting.at
+  } else {
+    @has_seen_the_same(earlier)
+  }
+}
+
 spec fn Docket.wakes_by(self, alarm: Moment?) -> Bool {
   every casebook in @casebooks { is_no_later(alarm, casebook.next_alarm()) }
 }
@@ -553,6 +655,11 @@ spec fn Audit.has_counted(
     }
 }
 
+spec fn Audit.has_dropped_none(self, earlier: Audit<Event, Condition, K>) -> Bool {
+  @tallies.size == earlier.tallies.size
+    and every i in 0..@tallies.size { @tallies[i].dropped == earlier.tallies[i].dropped }
+}
+
 // No other key's cases or progress is different, and nor is the clock or any check.
 spec fn Audit.differs_only_at(self, key: K, earlier: Audit<Event, Condition, K>) -> Bool {
   @now == earlier.now and identical(@checks, earlier.checks) and every other: K {
@@ -564,18 +671,57 @@ spec fn Audit.is_due(self, key: K, by: Moment) -> Bool {
   @live.get(key) is some(docket) and docket.alarm is some(at) and at < by
 }
 
-// The same keys are live, and only those with an alarm before `to` differ.
+spec fn Audit.is_idle_by(self, key: K, by: Moment) -> Bool {
+  @idle_limit is some(limit)
+    and @live.get(key) is some(docket)
+    and by.micros() > docket.latest_event_at.micros() + limit.micros()
+}
+
+// Each key that was live, and isn't idle by `to`, still is. No key has started or had an event.
+spec fn Audit.has_cleared_only_idle(self, to: Moment, earlier: Audit<Event, Condition, K>) -> Bool {
+  every key: K {
+    if @live.get(key) is some(docket) {
+      earlier.live.get(key) is some(before) and docket.has_seen_the_same(before)
+    } else {
+      not earlier.live.has(key) or earlier.is_idle_by(key, to)
+    }
+  }
+}
+
+spec fn Audit.is_last(self, key: K) -> Bool {
+  @live.get(key) is some(docket) and docket.serial == @next_serial - 1
+}
+
+spec fn Audit.is_fresh(self, key: K) -> Bool { @is_last(key) and @live[key].event_count == 0 }
+
+// The key's latest event is at `at`. It has started afresh just if it was idle, or wasn't live.
+spec fn Audit.has_taken_event(
+  self,
+  key: K,
+  at: Moment,
+  earlier: Audit<Event, Condition, K>,
+) -> Bool {
+  docket = @live.get(key) else return false
+  docket.latest_event_at == at
+    and if earlier.live.get(key) is some(before) and not earlier.is_idle_by(key, at) {
+      docket.serial == before.serial and docket.event_count == before.event_count + 1
+    } else {
+      @is_last(key) and docket.event_count == 1
+    }
+}
+
+// A key with no alarm before `to` is just as it was, unless it had no open case and is gone.
 spec fn Audit.differs_only_where_due(
   self,
   to: Moment,
   earlier: Audit<Event, Condition, K>,
 ) -> Bool {
   every key: K {
-    if earlier.is_due(key, to) {
-      @live.has(key)
-    } else {
-      identical(@live.get(key), earlier.live.get(key))
-    }
+    earlier.is_due(key, to)
+      or identical(@live.get(key), earlier.live.get(key))
+      or (not @live.has(key)
+        and earlier.live.get(key) is some(docket)
+        and not docket.has_open_case())
   }
 }
 
