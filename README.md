@@ -139,21 +139,47 @@ until it's kept or breached, and a breach ends only its own case. `Audit.new` fa
 
 | Call | What it does |
 |-|-|
-| `observe(at, event)`, `advance(to)` | Move the clock as a monitor's do, or fail with `Backdated`. They return the new breaches, for any key. |
+| `observe(at, event)`, `advance(to)` | Move the clock as a monitor's do, or fail with `Backdated`. They return the new breaches, for any key, and clear [idle keys](#idle-keys) away if there's a limit. |
 | `counts(name)` | Returns how many of a check's cases were `opened`, `kept`, `breached` and `dropped`, and how many are `open`, or none for an unknown name. It covers forgotten keys too. |
-| `live_keys()` | Lists the keys that have had an event, and haven't been retired or closed since, in the order that they started. |
+| `live_keys()` | Lists the keys that have had an event, and haven't been retired, closed or cleared since, in the order that they started. |
 | `open_cases(key)` | Lists a key's open cases, each with its `check` and the event that it was `opened_by`. |
 | `close(key)` | Settles a key's open cases as a monitor's `close` would, returns the breaches, and forgets the key. |
 | `retire(key)` | Forgets a key, and returns its open cases unjudged. They count as dropped. |
 | `finish()` | Settles every open case as `close` would, and returns the breaches. The keys stay live, and ignore further events. |
 
-`open_cases`, `close` and `retire` return none for a key that isn't live. An audit never forgets a
-key unasked, so close or retire each one once it has had its last event.
+`open_cases`, `close` and `retire` return none for a key that isn't live. An audit from `Audit.new`
+never forgets a key unasked, so close or retire each one once it has had its last event.
 
 A breach has its `key`, its `check`'s name, the event that it was `opened_by`, and a `witness`,
 which always cites that event. Breaches come oldest first. Ties go by the order in which keys
-started, then the opening event's position, and then the order of the checks. Open cases are listed
-in that order.
+started, then the order of the opening events, and then that of the checks. Open cases are listed in
+that order.
+
+### Idle keys
+
+If keys just fall silent, give the audit an idle limit, by making it like this:
+
+```stet
+var audit = Audit.with_idle_limit([reply], is_kind, client_of, 60s)
+```
+
+That fails with `UnusableLimit` for a limit of zero or less, and otherwise as `Audit.new` does.
+Monitors have no such limit.
+
+A key is idle once the clock is more than the limit past its latest event. Every accepted event
+counts, even one that meets no trigger, or that a finished key ignores. `observe` and `advance`
+clear idle keys away, and `observe` does so before it gives the event to its key. A cleared key
+isn't live and takes no memory, but the counts still cover it. Its next event starts it afresh, at
+position 0 and last in the order of keys.
+
+- **A key isn't cleared while it has an open case,** so no case is dropped or cut short. It goes
+  once its last case is settled. If its next event comes first, it still starts at position 0 and
+  last in order, but each check that has an open case keeps its cases and its past. A case with no
+  deadline, such as an unbroken `always`, can keep its key live until you close or retire it. So
+  give your rules deadlines if you rely on the limit to bound memory.
+- **A cleared key's past is gone.** If an order is paid, cleared and then shipped, a check of
+  `once(holds(paid))` is breached. So choose a limit that's at least as long as your checks look
+  back, or longer than any silence that they have to see across.
 
 ## Costs
 
@@ -181,6 +207,10 @@ it settles, and not on how many are open. The same machine took 2 to 6 µs an ev
 deadline. A settled case takes nothing of its own. But its opening event may be kept until the
 rule's windows close, as when an `until` with a deadline is broken early. Each check keeps its own
 copy of what it needs of a key's past.
+
+Clearing a key costs the logarithm of the number of keys, and doesn't go through those that stay.
+With a limit of 60 seconds, 500,000 clients who came one a second and were each answered took under
+a second and 2 MB. The table of keys keeps the room that it needed at its fullest.
 
 ## What's proved
 
@@ -210,7 +240,8 @@ Of a monitor:
 
 Of an audit:
 
-- `Audit.new` fails exactly when a name is repeated. A new audit has no keys, and its counts are 0.
+- `Audit.new` fails exactly when a name is repeated, and `Audit.with_idle_limit` also when the limit
+  isn't above zero. A new audit has no keys, its counts are 0, and it keeps the limit it was given.
 - For each check, after every call, opened equals kept plus breached plus dropped plus open, and
   only the count of open cases can fall. That count is the number of cases that the live keys hold.
 - In each call, a check's count of breached cases rises by exactly the number of breaches that the
@@ -218,8 +249,13 @@ Of an audit:
 - `observe` and `advance` refuse a time exactly when it's before the clock, and then change nothing.
 - After `observe`, the event's key is live, and every other key's cases are just as `advance` would
   have left them. A key is never given an event while it has an alarm before that event's time.
-- `advance` starts and forgets no key, and changes only those with an alarm before the new time.
-  Afterward no key has such an alarm.
+- `advance` starts no key. Of those that stay, it changes only the ones with an alarm before the new
+  time. Afterward no key has such an alarm.
+- `observe` and `advance` never clear a key that isn't idle, so with no limit they clear none. They
+  drop no case, and every idle key that they leave has an open case.
+- A key's idleness runs from its latest accepted event. An event starts its key afresh, at position
+  0 and after every other key, exactly when the key was idle or wasn't live. Which checks then keep
+  their past is only tested.
 - `close`, `retire` and `open_cases` return none exactly when the key isn't live, and then change
   nothing. Otherwise `close` and `retire` remove their key and its alarm, and leave the other keys
   as they were.
@@ -243,11 +279,14 @@ Of an audit:
 - That an audit opens the right cases, and reports each false one exactly once, in the call that
   settles it, and no other. tests/audit_agreement.tests compares its breaches, their order and
   dates, its lists and its counts with the slow evaluation after each call, and checks each witness
-  as above. engine/casebook.tests checks cases and witnesses with compactions forced.
+  as above, with and without an idle limit. engine/casebook.tests checks cases and witnesses with
+  compactions forced.
 - That a check's breaches and counts are the same as if it were alone, and a key's breaches too.
+  That's also tried with and without an idle limit.
 - That an audit's memory doesn't grow with settled cases, nor an event's cost with open ones. Gates
   are counted for random rules, and test/audit_load.stet measures the process on up to a million
-  events.
+  events. It also checks that cleared keys take no memory, and that clearing stays quick with
+  500,000 keys live.
 
 ## What's checked at run time
 
