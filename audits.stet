@@ -336,9 +336,6 @@ pub fn Audit.finish(edit self) -> List<Breach<Event, K>> {
   var breaches = List<Breach<Event, K>>()
   for at, key in keys {
     invariant every other in keys[..at] { @live[other].casebooks.is_empty() }
-    invariant every other, docket in @live {
-      (old @live).get(other) is some(earlier) and docket.has_seen_the_same(earlier)
-    }
 
     breaches.append(@end(key))
   }

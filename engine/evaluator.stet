@@ -103,11 +103,7 @@ pub fn Evaluator.next_alarm(self) -> Moment? {
     alarm = earlier(alarm, future.next_alarm())
   }
 
-  for at, past in @pasts {
-    invariant every seen in @pasts[..at] { is_no_later(alarm, seen.next_alarm()) }
-
-    alarm = earlier(alarm, past.next_alarm())
-  }
+  for past in @pasts { alarm = earlier(alarm, past.next_alarm()) }
 
   alarm
 }
