@@ -237,8 +237,14 @@ pub fn Audit.observe(edit self, at: Moment, take event: Event) -> List<Breach<Ev
 
   var breaches = @advance(at)
   key = @key_of(event)
-  if not @live.has(key) { @start(key, at) } else if @is_idle(key) { @restart(key) }
-  sighting = Frozen.of(Sighting { position: @live[key].event_count, at, event })
+  position = if @live.get(key) is some(docket) and not @is_idle(key) {
+    docket.event_count
+  } else {
+    if @live.has(key) { @restart(key) } else { @start(key, at) }
+    0
+  }
+
+  sighting = Frozen.of(Sighting { position, at, event })
   breaches.append(@step(key, :event(sighting)))
   breaches
 }
