@@ -254,8 +254,9 @@ Of an audit:
 - `observe` and `advance` never clear a key that isn't idle, so with no limit they clear none. They
   drop no case, and every idle key that they leave has an open case.
 - A key's idleness runs from its latest accepted event. An event starts its key afresh, at position
-  0 and after every other key, exactly when the key was idle or wasn't live. Which checks then keep
-  their past is only tested.
+  0 and after every other key, exactly when the key was idle or wasn't live. Any other event has the
+  key's next position. It's only tested which checks keep their past at a fresh start, and that
+  `live_keys` and ties follow the order of keys.
 - `close`, `retire` and `open_cases` return none exactly when the key isn't live, and then change
   nothing. Otherwise `close` and `retire` remove their key and its alarm, and leave the other keys
   as they were.

@@ -426,6 +426,12 @@ type Step<Event: Owned> = alarm | event(Frozen<Sighting<Event>>) | end(Moment)
 fn Audit.step(edit self, key: K, step: Step<Event>) -> List<Breach<Event, K>> {
   // Otherwise a late event could meet a deadline that has elapsed.
   proved require if step is :event(sighting) { not @is_due(key, sighting.at) }
+
+  // An event's position counts the events that its key has had since it last started.
+  proved require if step is :event(sighting) {
+    @live.get(key) is some(docket) and sighting.position == docket.event_count
+  }
+
   claim @live.has(key) and @differs_only_at(key, old self) and @has_counted(result, old self)
   claim if step is :end(_) { @live[key].casebooks.is_empty() }
   claim @live[key].has_taken(step, (old @live)[key]) and @has_dropped_none(old self)
