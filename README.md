@@ -214,53 +214,56 @@ a second and 2 MB. The table of keys keeps the room that it needed at its fulles
 
 ## What's proved
 
-The proofs are about how monitors and audits handle keys, alarms, reports and counts. They take the
-engine's answers as they come, so they don't show that a verdict or a breach is right, or that one
-is ever reached before `close`. They cover calls that return, with the demos' types or with Ints.
+**It isn't proved that a verdict or a breach is right, or that none is missed.** That's only tested,
+both in the engine that judges the rules and in the code that gives it events and passes its answers
+on. So is whether a key's checks remember its past for as long as they should.
+
+The proofs cover the bookkeeping: the clock, keys, reports and counts. They're about calls that
+return without a panic, and were checked with the demos' types or with Ints. Below, an *alarm* is a
+time at which the engine has asked to look at a key again, such as a deadline. That it asks at the
+right times is only tested.
+
+Of both a monitor and an audit:
+
+- A new one has no keys, and `live_keys` lists just the live keys.
+- `observe` and `advance` refuse a time exactly when it's before the clock, and then change nothing.
+- After `observe`, the event's key is live. Every other key is just as `advance` would have left it.
+- No alarm is skipped. `advance` leaves none from before the new time, and a key's earlier alarms
+  are handled before it's given an event.
+- `advance` starts no key. It changes only those with an alarm before the new time, apart from
+  clearing an audit's idle keys.
+- `retire` and `close` remove their key and its alarm, and leave every other key as it was.
+- `finish` leaves the same keys live.
 
 Of a monitor:
 
-- `observe` and `advance` refuse a time exactly when it's before the clock, and then change nothing.
-- Neither of them changes a verdict of satisfied or violated, or its witness.
-- Each report that they return is the verdict which its key now has. Each key that reaches a verdict
-  in the call is reported exactly once, and no other key is.
-- After `observe`, the event's key is live, and unless it has a verdict, it has counted exactly one
-  more event. Every other key's verdict, progress and alarm are just as `advance` would have left
-  them. A key is never given an event while it has an alarm before that event's time.
-- `advance` starts and forgets no key, and changes only those with an alarm before the new time.
-  Afterward no undecided key has such an alarm. That the engine asks for its alarms at the right
-  times is only tested.
-- The table of alarms always has the earliest alarm of each undecided key's operators, and nothing
-  else, so a key that's decided, retired or closed leaves none behind.
-- `retire` and `close` remove their key, leave every other key and its alarm as they were, and
-  return any verdict that it had reached. `close` never answers undecided.
-- `finish` reports each undecided key exactly once, and no other key, with the verdict that `close`
-  would have returned. That's then the key's verdict. It changes no earlier one, and forgets no key.
-- A new monitor has no keys, and `live_keys` lists just the keys for which `verdict` has an answer.
+- A verdict of satisfied or violated never changes while its key is live, and nor does its witness.
+  `retire` and `close` return it as it was, and no other call forgets a key.
+- `observe`, `advance` and `finish` report each key that reaches a verdict in the call exactly once,
+  with the verdict that it now has, and report no other key.
+- `observe` counts its event exactly once, unless the key then has a verdict.
+- Each undecided key has its earliest alarm set. A key that's decided, retired or closed has none.
+- `close` never answers undecided. `finish` gives each undecided key the verdict that `close` would
+  have.
 
 Of an audit:
 
 - `Audit.new` fails exactly when a name is repeated, and `Audit.with_idle_limit` also when the limit
-  isn't above zero. A new audit has no keys, its counts are 0, and it keeps the limit it was given.
+  isn't above zero. The counts start at 0, and the limit stays as it was given.
 - For each check, after every call, opened equals kept plus breached plus dropped plus open, and
   only the count of open cases can fall. That count is the number of cases that the live keys hold.
 - In each call, a check's count of breached cases rises by exactly the number of breaches that the
   call returns with its name.
-- `observe` and `advance` refuse a time exactly when it's before the clock, and then change nothing.
-- After `observe`, the event's key is live, and every other key's cases are just as `advance` would
-  have left them. A key is never given an event while it has an alarm before that event's time.
-- `advance` starts no key. Of those that stay, it changes only the ones with an alarm before the new
-  time. Afterward no key has such an alarm.
 - `observe` and `advance` never clear a key that isn't idle, so with no limit they clear none. They
   drop no case, and every idle key that they leave has an open case.
-- A key's idleness runs from its latest accepted event. An event starts its key afresh, at position
-  0 and after every other key, exactly when the key was idle or wasn't live. Any other event has the
-  key's next position. It's only tested which checks keep their past at a fresh start, and that
-  `live_keys` and ties follow the order of keys.
+- A key's idleness runs from its latest accepted event.
+- An event starts its key afresh, at position 0 and after every other key, exactly when the key was
+  idle or wasn't live. Any other event has the key's next position. That `live_keys` and ties follow
+  this order of keys is only tested.
 - `close`, `retire` and `open_cases` return none exactly when the key isn't live, and then change
-  nothing. Otherwise `close` and `retire` remove their key and its alarm, and leave the other keys
-  as they were.
-- `finish` leaves no case open, and the same keys live. `live_keys` lists just the live keys.
+  nothing. Which cases `retire` and `open_cases` list is only tested.
+- `close` leaves its key no open case, and `finish` leaves none at all. That they judge those cases,
+  and don't just drop them, is only tested.
 
 ## What's only tested
 
