@@ -1,4 +1,6 @@
-import ./rules { always, any_of, eventually, holds, negate, once, since, until, within }
+import ./rules {
+  all_of, always, any_of, at_least, between, eventually, holds, negate, once, since, until, within,
+}
 import ./tests/model { entries_of, second }
 import ./tests/scripted { Note, NoteAudit, audit_for, describe_evidence, limited_audit }
 
@@ -340,4 +342,65 @@ test "idleness is exact where the limit reaches the last moment, or past it" {
   expect audit.observe(second(0) - 1us, Note { key: ann, word: "a" }).is_empty()
   expect play(edit audit, bo, "0a").is_empty() and play(edit audit, cy, "1a").is_empty()
   expect audit.advance(last).is_empty() and audit.live_keys() == [bo, cy]
+}
+
+// p is a payment, and s is a shipment.
+fn paid() -> Check<Char> {
+  Check { name: "paid", trigger: 's', rule: once(holds('p'), within(3600s)) }
+}
+
+// f is a refund.
+fn twice() -> Check<Char> {
+  Check { name: "twice", trigger: 'f', rule: negate(once(holds('f'), between(1us, 24h))) }
+}
+
+fn refusal(checks: [Check<Char>], limit: Duration) -> Text {
+  _ = limited_audit(checks, limit) catch e { return "{e}" }
+  "accepted"
+}
+
+test "a limit is refused if a check looks back further, and the error says what it needs" {
+  expect refusal([paid()], 60s)
+    == `an idle limit of 60s is too short for the check "paid", which needs 3600s`
+  expect refusal([paid()], 3600s - 1us)
+    == `an idle limit of 3599.999999s is too short for the check "paid", which needs 3600s`
+  expect refusal([reply(), twice(), paid()], 60s)
+    == `an idle limit of 60s is too short for the check "twice", which needs 86400s`
+
+  // x is a fault, and z is a reset.
+  calm = eventually(since(negate(holds('x')), holds('z'), within(61s)), within(5s))
+  expect refusal([Check { name: "calm", rule: calm }], 60s)
+    == `an idle limit of 60s is too short for the check "calm", which needs 61s`
+}
+
+test "no limit suits a check that looks back through a window with no end" {
+  rule = each(once(holds('p')), once(holds('p'), at_least(5s)))
+  expect refusal([Check { ..paid(), rule }], 60s)
+    == `an idle limit of 60s is too short for the check "paid", whose window needs an end`
+}
+
+test "a limit of zero and then a repeated name are refused before a limit that's too short" {
+  expect limited_audit([paid(), paid()], 0s) fails UnusableLimit { limit: 0s }
+  expect limited_audit([paid(), paid()], 60s) fails RepeatedName { name: "paid" }
+}
+
+test "with a limit that's exactly as long as a window, a check sees all of that window" {
+  var audit = limited_audit([paid()], 3600s)
+  for (key, script) in [(ann, "0p"), (bo, "0p"), (ann, "3600s")] {
+    expect play(edit audit, key, script).is_empty()
+  }
+
+  expect play(edit audit, bo, "3601s") == ["key 2, paid #0 at 3601: 3601s"]
+  expect audit.counts("paid") == Counts { opened: 2, kept: 1, breached: 1 }
+
+  audit = limited_audit([reply(), twice(), paid()], 24h)
+  expect play(edit audit, ann, "0f 100f") == ["key 1, twice #1 at 100: 0f, 100f"]
+}
+
+test "nested windows don't add up to a longer limit" {
+  // k is a packing.
+  rule = once(all_of([holds('k'), once(holds('p'), within(40s))]), within(40s))
+  var audit = limited_audit([Check { name: "packed", trigger: 's', rule }], 40s)
+  expect play(edit audit, ann, "0p 40k 80s").is_empty()
+  expect audit.counts("packed") == Counts { opened: 1, kept: 1 }
 }
