@@ -103,6 +103,11 @@ pub type Audit<Event: Owned, Condition: Owned + Copy, K: Key + Owned + Copy> {
   claim if @idle_limit is some(limit) { limit > 0s }
   claim every pub method { @idle_limit == old @idle_limit }
 
+  // By the time that a key is idle, its events have left every window that looks back.
+  claim if @idle_limit is some(limit) {
+    every check in @checks { check.plan.looks_back_at_most(limit) }
+  }
+
 type PlannedCheck<Condition: Owned> { name: Text, trigger: Condition?, plan: Plan<Condition> }
 
 // One key's cases. Each check has its own casebook, so that no check can affect another.

@@ -26,6 +26,10 @@ pub fn plan_for<C: Owned + Copy>(rule: Rule<C>) -> Plan<C> {
   Plan { root, futures: planner.futures, pasts: planner.pasts }
 }
 
+pub spec fn Plan.looks_back_at_most(self, limit: Duration) -> Bool {
+  every past in @pasts { past.window.to is some(end) and end <= limit }
+}
+
 type Planner { futures: List<Operator> = [], pasts: List<Operator> = [] }
 
 // Returns a node that's true when the rule has the expected value.

@@ -129,6 +129,41 @@ test "a key's breaches are the same as if the other keys' events were silence" (
   }
 }
 
+// The shortest limit that's accepted is the likeliest to do harm.
+fn audit_with_shortest_limit(checks: [Check<Char>]) -> NoteAudit? {
+  for seconds in 0..=10 {
+    return limited_audit(checks, max(1us, seconds * 1s)) catch _ { continue }
+  }
+
+  none
+}
+
+// This leaves out positions and the order of keys, since a fresh start changes those.
+fn dated_cases(breaches: [Breach<Note, Int>]) -> List<(Int, Text, Moment, Text, Moment)> {
+  cases = breaches.map(breach => {
+    opened_by = breach.opened_by
+    (breach.key, breach.check, opened_by.at, opened_by.event.word, breach.witness.decided_at)
+  })
+
+  cases.sorted()
+}
+
+test "a limit that's accepted changes no case's outcome or date, until the finish" (seed: Int) {
+  var rng = random.new(seed)
+  for _ in 0..10 {
+    checks = random_checks(edit rng)
+    var limited = audit_with_shortest_limit(checks) else continue
+    var unlimited = audit_for(checks)
+    for call in random_calls(edit rng, 200).filter(call => call is not :finish) + [Call.finish] {
+      expect dated_cases(breaches_from(edit limited, call))
+        == dated_cases(breaches_from(edit unlimited, call))
+      for check in checks {
+        expect limited.counts(check.name) == unlimited.counts(check.name)
+      }
+    }
+  }
+}
+
 fn Trial.make(edit self, call: Call) {
   match call {
     :observe(at, note) if at < @now => expect @audit.observe(at, note) fails Backdated { .. }
