@@ -1,14 +1,7 @@
 # Notes
 
 ## Open questions
-1. Should an idle key be cleared while it still has open cases? The ticket on idle keys makes no
-   exception for one, but rule 7 outranks it. Dropping those cases would lose breaches, and closing
-   them would report cases that could still be kept. So for now the key stays until they're settled.
-   A case with no deadline can thus keep its key live until the user closes or retires it. The other
-   choices are to count such cases as dropped, or to refuse a limit that a case could outlast.
-2. Should a limit be refused if a check looks back further than it? A cleared key starts afresh, as
-   that ticket says, so `once` and `since` no longer see its earlier events. That can make a breach,
-   or hide one. For now any limit above zero is accepted, and README.md warns of this.
+There are none.
 
 ## Rules that must always hold
 1. A verdict of satisfied or violated is never taken back or changed.
@@ -26,6 +19,8 @@
    only the count of open cases can fall.
 9. Adding a check never changes another check's breaches or counts.
 10. A key that isn't idle is never cleared. Only an audit with an idle limit has idle keys.
+11. Until an audit is finished, an idle limit that it accepted never changes which cases are kept or
+    breached, or their dates.
 
 ## Other rules
 - A rule is judged at events, and not at every instant. A monitor's rule starts at the key's first
@@ -61,6 +56,8 @@ In an audit:
   start afresh.
 - A key is idle once the clock is more than the limit past its latest accepted event, even one that
   met no trigger or was ignored. A limit of zero or less is refused with an error that gives it.
+- If a limit is too short for several of a check's windows, the error gives the longest. If one of
+  them has no end, it says that instead.
 - `observe` and `advance` settle the deadlines that have elapsed, and then clear each idle key that
   has no open case. Only then does `observe` give the event to its key. No other call clears a key.
 - An idle key with an open case stays live. Its next event still starts it afresh, at position 0 and

@@ -163,8 +163,8 @@ If keys just fall silent, give the audit an idle limit, by making it like this:
 var audit = Audit.with_idle_limit([reply], is_kind, client_of, 60s)
 ```
 
-That fails with `UnusableLimit` for a limit of zero or less, and otherwise as `Audit.new` does.
-Monitors have no such limit.
+That fails with `UnusableLimit` for a limit of zero or less, then as `Audit.new` does, and then with
+`ShortLimit` if a check looks back further than the limit. Monitors have no such limit.
 
 A key is idle once the clock is more than the limit past its latest event. Every accepted event
 counts, even one that meets no trigger, or that a finished key ignores. `observe` and `advance`
@@ -177,9 +177,13 @@ position 0 and last in the order of keys.
   last in order, but each check that has an open case keeps its cases and its past. A case with no
   deadline, such as an unbroken `always`, can keep its key live until you close or retire it. So
   give your rules deadlines if you rely on the limit to bound memory.
-- **A cleared key's past is gone.** If an order is paid, cleared and then shipped, a check of
-  `once(holds(paid))` is breached. So choose a limit that's at least as long as your checks look
-  back, or longer than any silence that they have to see across.
+- **The limit has to cover every look back,** since a cleared key's past is gone. It's refused if
+  any `once` or `since`, anywhere in a check's rule, has a window that ends beyond the limit or has
+  no end. One that ends exactly at the limit is fine. Each window is judged alone, so nested ones
+  don't add up, and those that look ahead don't count. `ShortLimit` gives the `limit`, the name of
+  the first such `check`, and the limit that it `needed`, or none if its window needs an end.
+
+So until you call `finish`, a limit never changes which cases are kept or breached, or their dates.
 
 ## Costs
 
@@ -249,7 +253,8 @@ Of a monitor:
 Of an audit:
 
 - `Audit.new` fails exactly when a name is repeated, and `Audit.with_idle_limit` also when the limit
-  isn't above zero. The counts start at 0, and the limit stays as it was given.
+  isn't above zero, or a window that was found to look back doesn't end within it. Finding those
+  windows in a rule is only tested. The counts start at 0, and the limit stays as it was given.
 - For each check, after every call, opened equals kept plus breached plus dropped plus open, and
   only the count of open cases can fall. That count is the number of cases that the live keys hold.
 - In each call, a check's count of breached cases rises by exactly the number of breaches that the
@@ -285,6 +290,8 @@ Of an audit:
   dates, its lists and its counts with the slow evaluation after each call, and checks each witness
   as above, with and without an idle limit. engine/casebook.tests checks cases and witnesses with
   compactions forced.
+- That a limit is refused for the first check that looks back further, and that one that's accepted
+  changes no case's outcome or date. Random audits are compared with the same ones with no limit.
 - That a check's breaches and counts are the same as if it were alone, and a key's breaches too.
   That's also tried with and without an idle limit.
 - That an audit's memory doesn't grow with settled cases, nor an event's cost with open ones. Gates

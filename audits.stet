@@ -48,6 +48,22 @@ UnusableLimit is Shown {
   fn text(self) -> Text { "an idle limit has to be above zero, and {@limit} isn't" }
 }
 
+// The limit would clear away events that a check can still look back on. `check` is its name.
+// `needed` is the shortest limit that suits it, or none if it has a window with no end.
+pub data ShortLimit { limit: Duration, check: Text, needed: Duration? }
+
+ShortLimit is Shown {
+  fn text(self) -> Text {
+    remedy = if @needed is some(needed) {
+      "which needs {needed}"
+    } else {
+      "whose window needs an end"
+    }
+
+    "an idle limit of {@limit} is too short for the check \"{@check}\", {remedy}"
+  }
+}
+
 pub type Audit<Event: Owned, Condition: Owned + Copy, K: Key + Owned + Copy> {
   checks: List<PlannedCheck<Condition>>,
   tallies: List<Counts>,  // One for each check.
@@ -134,6 +150,10 @@ pub fn Audit.new(
   }
 
   claim if succeeds { result.idle_limit is none }
+  claim if succeeds {
+    result.checks.size == checks.size
+      and every i, check in checks { identical(result.checks[i].plan, plan_for(check.rule)) }
+  }
 
   var names = Set<Text>()
   for at, check in checks {
@@ -166,17 +186,19 @@ pub fn Audit.new(
 
 // Makes an audit that clears idle keys away. A key is idle once the clock is more than `limit` past
 // its latest event. It's cleared as soon as it also has no open case, and its next event starts it
-// afresh, with no past for `once` or `since` to see. If that event comes while a case is still
-// open, that case's check keeps its cases and its past.
+// afresh. If that event comes while a case is still open, that case's check keeps its cases and its
+// past. The window of each `once` and `since` has to end within the limit, so that none of them can
+// miss a cleared event.
 pub fn Audit.with_idle_limit(
   checks: [Check<Condition>],
   take meets: fn(Event, Condition) -> Bool,
   take key_of: fn(Event) -> K,
   limit: Duration,
-) -> Audit<Event, Condition, K> fails RepeatedName | UnusableLimit {
+) -> Audit<Event, Condition, K> fails RepeatedName | UnusableLimit | ShortLimit {
   claim succeeds
     == (limit > 0s and every i in 0..checks.size {
-      every j in 0..i { checks[i].name != checks[j].name }
+      plan_for(checks[i].rule).looks_back_at_most(limit)
+        and every j in 0..i { checks[i].name != checks[j].name }
     })
 
   claim if succeeds {
@@ -187,7 +209,14 @@ pub fn Audit.with_idle_limit(
 
   if limit <= 0s { fail UnusableLimit { limit } }
 
-  Audit { ..Audit.new(checks, meets, key_of), idle_limit: limit }
+  audit = Audit.new(checks, meets, key_of)
+  for check in audit.checks {
+    needed = check.plan.longest_look_back()
+    if needed is some(longest) and longest <= limit { continue }
+    fail ShortLimit { limit, check: check.name, needed }
+  }
+
+  Audit { ..audit, idle_limit: limit }
 }
 
 // Returns none if no check has that name.

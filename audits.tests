@@ -288,10 +288,12 @@ test "an idle key with an open case can still be answered, and doesn't hold up o
 }
 
 test "one check's open case doesn't keep an idle key's past, position or order for another check" {
-  // p is paid, and s is shipped.
-  paid = Check { name: "paid", trigger: 's', rule: eventually(once(holds('p')), within(5s)) }
-  var audit = limited_audit(if each(true, false) { [paid, answered()] } else { [paid] }, 60s)
-  for (key, script) in [(ann, "0pr"), (bo, "50x"), (ann, "100s"), (bo, "100s")] {
+  // p is paid, f is refunded and s is shipped. With Ann's past, her breach would cite the refund.
+  rule =
+    any_of([since(negate(holds('f')), holds('p'), within(60s)), eventually(holds('p'), within(5s))])
+  check = Check { name: "paid", trigger: 's', rule }
+  var audit = limited_audit(if each(true, false) { [check, answered()] } else { [check] }, 60s)
+  for (key, script) in [(ann, "0fr"), (bo, "50x"), (ann, "100s"), (bo, "100s")] {
     expect play(edit audit, key, script).is_empty()
   }
 
@@ -329,13 +331,6 @@ test "a key that's closed or retired leaves no expiry to clear it after it start
   expect audit.advance(second(90)).is_empty() and audit.live_keys() == [ann, bo]
 }
 
-test "a cleared key has no past to look back on" {
-  // p is paid, and s is shipped.
-  var audit = limited_audit([Check { name: "paid", trigger: 's', rule: once(holds('p')) }], 60s)
-  expect play(edit audit, ann, "0p 60s").is_empty()
-  expect play(edit audit, ann, "121s") == ["key 1, paid #0 at 121: 121s"]
-}
-
 test "idleness is exact where the limit reaches the last moment, or past it" {
   last = Moment.epoch() + Duration.from_seconds(Int.max_value())
   var audit = limited_audit([reply()], last - second(0))
@@ -371,6 +366,22 @@ test "a limit is refused if a check looks back further, and the error says what 
   calm = eventually(since(negate(holds('x')), holds('z'), within(61s)), within(5s))
   expect refusal([Check { name: "calm", rule: calm }], 60s)
     == `an idle limit of 60s is too short for the check "calm", which needs 61s`
+}
+
+test "the error gives the limit, the first check that it's too short for, and its longest window" {
+  longest = Check { name: "longest", rule: all_of([paid().rule, twice().rule, paid().rule]) }
+  endless = Check { name: "endless", rule: any_of([twice().rule, once(holds('p'))]) }
+  expect limited_audit([answered(), longest, endless], 60s) fails ShortLimit {
+    limit: 60s,
+    check: "longest",
+    needed: 24h,
+  }
+
+  expect limited_audit([answered(), endless, longest], 60s) fails ShortLimit {
+    limit: 60s,
+    check: "endless",
+    needed: none,
+  }
 }
 
 test "no limit suits a check that looks back through a window with no end" {

@@ -26,6 +26,17 @@ pub fn plan_for<C: Owned + Copy>(rule: Rule<C>) -> Plan<C> {
   Plan { root, futures: planner.futures, pasts: planner.pasts }
 }
 
+// The latest end of any window that looks back, or none if one of them has no end.
+pub fn Plan.longest_look_back(self) -> Duration? {
+  claim every limit: Duration {
+    limit < 0s or @looks_back_at_most(limit) == (result is some(longest) and longest <= limit)
+  }
+
+  var longest = 0s
+  for past in @pasts { longest = max(longest, try past.window.to) }
+  longest
+}
+
 pub spec fn Plan.looks_back_at_most(self, limit: Duration) -> Bool {
   every past in @pasts { past.window.to is some(end) and end <= limit }
 }

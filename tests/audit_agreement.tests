@@ -2,8 +2,9 @@
 // cases.
 import random { Rng }
 
-import ../audits { Breach, Check, Counts, OpenCase }
+import ../audits { Breach, Check, Counts, OpenCase, ShortLimit }
 import ../monitors { Backdated }
+import ../rules { Rule, Window }
 import ../verdicts { Evidence, Sighting, Witness }
 import ./justification { expect_breach_justified }
 import ./model { Entry, History }
@@ -38,11 +39,34 @@ type Trial {
   counts: List<Counts>,
 }
 
-fn random_checks(edit rng: Rng) -> List<Check<Char>> {
+// They look back no further than `limit`, if there is one.
+fn random_checks(edit rng: Rng, limit: Duration?) -> List<Check<Char>> {
   List.filled_by(rng.between(1, 3), n => {
     trigger: Char? = if rng.chance(0.25) { none } else { ['a', 'b', 'd'][rng.below(3)] }
-    Check { name: "check {n}", trigger, rule: random_lasting_rule(edit rng) }
+    var rule = random_lasting_rule(edit rng)
+    if limit is some(length) { rule = cut_back_to(length, rule) }
+    Check { name: "check {n}", trigger, rule }
   })
+}
+
+// Cuts short each window that looks back further than `limit`, and changes nothing else.
+fn cut_back_to(limit: Duration, rule: Rule<Char>) -> Rule<Char> {
+  match rule {
+    :holds(_) => rule
+    :negate(inner) => :negate(cut_back_to(limit, inner))
+    :all_of(parts) => :all_of(parts.map(part => cut_back_to(limit, part)))
+    :any_of(parts) => :any_of(parts.map(part => cut_back_to(limit, part)))
+    :always(inner, window) => :always(cut_back_to(limit, inner), window)
+    :eventually(goal, window) => :eventually(cut_back_to(limit, goal), window)
+    :until(hold, goal, window) => :until(cut_back_to(limit, hold), cut_back_to(limit, goal), window)
+    :once(goal, window) => :once(cut_back_to(limit, goal), cut_to(limit, window))
+    :since(hold, goal, window) =>
+      :since(cut_back_to(limit, hold), cut_back_to(limit, goal), cut_to(limit, window))
+  }
+}
+
+fn cut_to(limit: Duration, window: Window) -> Window {
+  Window { from: min(window.from, limit), to: min(window.to else limit, limit) }
 }
 
 fn random_calls(edit rng: Rng, count: Size) -> List<Call> {
@@ -64,7 +88,7 @@ fn random_calls(edit rng: Rng, count: Size) -> List<Call> {
   })
 }
 
-// These are shorter than some of the rules' windows, and longer than others.
+// These are shorter than some of the windows that look ahead, and longer than others.
 fn random_limit(edit rng: Rng) -> Duration { [1us, 1s, 2s, 3s, 5s, 8s][rng.below(6)] }
 
 fn started_audit(checks: [Check<Char>], limit: Duration?) -> NoteAudit {
@@ -90,9 +114,9 @@ test "breaches, open cases and counts agree with the model after every call" (se
   var rng = random.new(seed)
   has_limit = each(false, true)
   for _ in 0..3 {
-    checks = random_checks(edit rng)
-    counts = List.filled(checks.size, Counts {})
     limit: Duration? = if has_limit { random_limit(edit rng) } else { none }
+    checks = random_checks(edit rng, limit)
+    counts = List.filled(checks.size, Counts {})
     var trial = Trial { checks, limit, audit: started_audit(checks, limit), counts }
     for call in random_calls(edit rng, rng.between(0, 60)) + [Call.finish] {
       trial.make(call)
@@ -103,8 +127,8 @@ test "breaches, open cases and counts agree with the model after every call" (se
 
 test "a check's breaches and counts are the same as if it were alone" (seed: Int) {
   var rng = random.new(seed)
-  checks = random_checks(edit rng)
   limit = each(none, some(random_limit(edit rng)))
+  checks = random_checks(edit rng, limit)
   var audit = started_audit(checks, limit)
   var alone = checks.map(check => started_audit([check], limit))
   for call in random_calls(edit rng, 200) + [Call.finish] {
@@ -119,13 +143,25 @@ test "a check's breaches and counts are the same as if it were alone" (seed: Int
 
 test "a key's breaches are the same as if the other keys' events were silence" (seed: Int) {
   var rng = random.new(seed)
-  checks = random_checks(edit rng)
   limit = each(none, some(random_limit(edit rng)))
+  checks = random_checks(edit rng, limit)
   var audit = started_audit(checks, limit), alone = started_audit(checks, limit)
   for call in random_calls(edit rng, 200) + [Call.finish] {
     own_call = if call is :observe(at, note) and note.key != 0 { Call.advance(at) } else { call }
     expect breaches_from(edit audit, call).filter(breach => breach.key == 0)
       == breaches_from(edit alone, own_call)
+  }
+}
+
+test "a limit is refused for the first check that looks back further, if any does" (seed: Int) {
+  var rng = random.new(seed)
+  for _ in 0..20 {
+    checks = random_checks(edit rng, none)
+    limit = random_limit(edit rng)
+    var refused: Text? = none
+    _ = limited_audit(checks, limit) catch ShortLimit(e) { refused = e.check }
+    expect refused
+      == checks.first_where(check => cut_back_to(limit, check.rule) != check.rule)?.name
   }
 }
 
@@ -151,7 +187,7 @@ fn dated_cases(breaches: [Breach<Note, Int>]) -> List<(Int, Text, Moment, Text, 
 test "a limit that's accepted changes no case's outcome or date, until the finish" (seed: Int) {
   var rng = random.new(seed)
   for _ in 0..10 {
-    checks = random_checks(edit rng)
+    checks = random_checks(edit rng, if rng.chance(0.5) { random_limit(edit rng) } else { none })
     var limited = audit_with_shortest_limit(checks) else continue
     var unlimited = audit_for(checks)
     for call in random_calls(edit rng, 200).filter(call => call is not :finish) + [Call.finish] {
