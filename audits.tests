@@ -415,3 +415,9 @@ test "nested windows don't add up to a longer limit" {
   expect play(edit audit, ann, "0p 40k 80s").is_empty()
   expect audit.counts("packed") == Counts { opened: 1, kept: 1 }
 }
+
+test "a check that looks back keeps a key's past while it has no open case" {
+  var audit = audit_for([reply(), paid()])
+  expect play(edit audit, ann, "0p 3600s").is_empty()
+  expect audit.counts("paid") == Counts { opened: 1, kept: 1 }
+}
