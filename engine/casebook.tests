@@ -84,6 +84,34 @@ test "a breach is of its own case, even where obligations are merged" (seed: Int
   }
 }
 
+// Even the rule's size mustn't show, so it's compared with a new casebook for an empty rule.
+fn expect_blank_unless_open(casebook: Casebook<Text>) {
+  blank = Casebook<Text>.new(plan_for(all_of<Char>([])))
+  expect casebook.open_count() > 0 or casebook == blank
+}
+
+test "a rule that doesn't look back holds nothing while it has no open case" (seed: Int) {
+  var rng = random.new(seed)
+  for _ in 0..20 {
+    plan = plan_for(random_lasting_rule(edit rng))
+    if not plan.pasts.is_empty() { continue }
+
+    odds = random_odds(edit rng)
+    var casebook = Casebook<Text>.new(plan), at = Moment.epoch()
+    for position in 0..60 {
+      sighting = Frozen.of(Sighting { position, at, event: random_word(edit rng, odds) })
+      _ = casebook.observe(plan, sighting, rng.chance(0.3), meets)
+      expect_blank_unless_open(casebook)
+
+      at += random_gap(edit rng)
+      while casebook.next_alarm() is some(alarm) and alarm < at {
+        _ = casebook.wake()
+        expect_blank_unless_open(casebook)
+      }
+    }
+  }
+}
+
 // Opens a case at an event, and returns how many gates there then are.
 fn open_at(edit casebook: Casebook<Text>, plan: Plan<Char>, n: Int, word: Str) -> Int {
   while casebook.next_alarm() is some(alarm) and alarm < second(n) { _ = casebook.wake() }
