@@ -21,6 +21,8 @@ There are none.
 10. A key that isn't idle is never cleared. Only an audit with an idle limit has idle keys.
 11. Until an audit is finished, an idle limit that it accepted never changes which cases are kept or
     breached, or their dates.
+12. A check that doesn't look back, and has no open case for a key, holds none of that key's events
+    and takes next to no room for it.
 
 ## Other rules
 - A rule is judged at events, and not at every instant. A monitor's rule starts at the key's first
@@ -67,6 +69,5 @@ In an audit:
 - Clearing doesn't go through the keys that stay, whether or not they're idle.
 - A repeated name is refused with an error that gives it. Names are compared exactly. If several are
   repeated, the error gives the one whose repeat comes first. An audit may have no checks.
-- A settled case's opening event may still take memory while it's inside one of the rule's windows.
 - Averaged over the stream, an event's cost doesn't grow with the number of open cases, apart from
   those that it settles.

@@ -208,9 +208,10 @@ obligations deadlines.
 In an audit, an event's cost, averaged over the stream, depends on the checks and on the cases that
 it settles, and not on how many are open. The same machine took 2 to 6 µs an event, with 20 or
 50,000 cases open. Cases aren't merged, so each open one takes about 0.4 KB, or 1.6 KB with a
-deadline. A settled case takes nothing of its own. But its opening event may be kept until the
-rule's windows close, as when an `until` with a deadline is broken early. Each check keeps its own
-copy of what it needs of a key's past.
+deadline. A check that doesn't look back, and has no open case for a key, holds none of that key's
+events and takes 8 bytes for it. So 100,000 such keys took 11 MB with one check, and 52 MB with 50.
+A check that looks back takes about 0.5 KB for every live key, even one that never triggers it, and
+keeps its own copy of what it needs of that key's past.
 
 Clearing a key costs the logarithm of the number of keys, and doesn't go through those that stay.
 With a limit of 60 seconds, 500,000 clients who came one a second and were each answered took under
@@ -298,6 +299,8 @@ Of an audit:
   are counted for random rules, and test/audit_load.stet measures the process on up to a million
   events. It also checks that cleared keys take no memory, and that clearing stays quick with
   500,000 keys live.
+- That a check that doesn't look back holds nothing between cases. That's tried on random rules, and
+  test/audit_memory.stet measures the process with large events, far deadlines and 50 checks.
 
 ## What's checked at run time
 

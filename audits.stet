@@ -403,7 +403,7 @@ fn Audit.start(edit self, key: K, at: Moment) {
   claim @live.has(key) and @differs_only_at(key, old self) and @tallies == old @tallies
   claim @live[key].alarm is none and @is_fresh(key)
 
-  casebooks = @checks.map(check => Casebook<Event>.new(check.plan))
+  casebooks = List.filled_by(@checks.size, _ => Casebook<Event>.new())
   docket = Docket { casebooks, serial: @next_serial, latest_event_at: at }
   reschedule(edit @expiries, key, docket.serial, none, docket.expiry(@idle_limit))
   @live[key] = docket
@@ -430,13 +430,13 @@ fn Audit.restart(edit self, key: K) {
     entry.value != key and (old @alarms).entries().has(entry)
   }
 
-  docket.restart(@next_serial, @checks)
+  docket.restart(@next_serial)
   reschedule(edit @alarms, key, docket.serial, none, docket.alarm)
   @next_serial += 1
 }
 
-fn Docket.restart<Event: Owned, C: Owned>(edit self, serial: Int, checks: [PlannedCheck<C>]) {
-  proved require @casebooks.size <= checks.size and @wakes_by(@alarm)
+fn Docket.restart(edit self, serial: Int) {
+  proved require @wakes_by(@alarm)
   claim @serial == serial and @event_count == 0 and @alarm == old @alarm and @wakes_by(@alarm)
   claim @casebooks.size == (old @casebooks).size
   claim every i, casebook in @casebooks {
@@ -449,8 +449,8 @@ fn Docket.restart<Event: Owned, C: Owned>(edit self, serial: Int, checks: [Plann
 
   @serial = serial
   @event_count = 0
-  for i, edit casebook in @casebooks {
-    if casebook.open_count() == 0 { casebook = Casebook<Event>.new(checks[i].plan) }
+  for edit casebook in @casebooks {
+    if casebook.open_count() == 0 { casebook = Casebook<Event>.new() }
   }
 }
 

@@ -1,7 +1,7 @@
 // One key's open cases for one of an audit's checks.
 //
 // The cases share an evaluator, and each watches one gate of its circuit. So a case costs nothing
-// while it waits, and nothing here holds it once it's settled.
+// while it waits. The evaluator may go on holding a settled case's windows and events.
 import ../verdicts { Evidence, Sighting, Witness }
 import ./circuit { Circuit, Compaction, Wire }
 import ./evaluator { Evaluator }
@@ -9,7 +9,12 @@ import ./grounds { Grounds }
 import ./plan { Plan }
 import ./witness { witness_for }
 
-pub type Casebook<Event: Owned> { evaluator: Evaluator<Event>, open: OpenCases<Event> }
+// Unless the rule looks back, a case depends on no earlier event, so the casebook is empty whenever
+// none is open. An audit has one for each check and live key, so an empty one is just one word.
+pub type Casebook<Event: Owned> { contents: Box<Contents<Event>>? }
+  claim if @contents is some(contents) { contents.open.size > 0 or contents.evaluator.looks_back() }
+
+type Contents<Event: Owned> { evaluator: Evaluator<Event>, open: OpenCases<Event> }
 
 // Each case's opening event, by the gate that it watches.
 type OpenCases<Event: Owned> = Map<Int, Frozen<Sighting<Event>>>
@@ -25,16 +30,18 @@ pub data Breached<Event: Owned> { opened_by: Frozen<Sighting<Event>>, witness: W
 
 pub spec fn Outcome.net_opened(self) -> Int { @opened - @kept - @breached.size }
 
-pub fn Casebook.new<Event: Owned, C: Owned>(plan: Plan<C>) -> Casebook<Event> {
+pub fn Casebook.new() -> Casebook<Event> {
   claim result.open_count() == 0 and result.next_alarm() is none
 
-  Casebook { evaluator: Evaluator<Event>.new(plan), open: Map() }
+  Casebook { contents: none }
 }
 
-pub fn Casebook.open_count(self) -> Size { @open.size }
+pub fn Casebook.open_count(self) -> Size { @contents?.open.size else 0 }
 
 // They're in no particular order.
-pub fn Casebook.opening_events(self) -> List<Frozen<Sighting<Event>>> { @open.values() }
+pub fn Casebook.opening_events(self) -> List<Frozen<Sighting<Event>>> {
+  @contents?.open.values() else []
+}
 
 // Every alarm before the event has to be handled first.
 pub fn Casebook.observe<Event: Owned, C: Owned>(
@@ -47,35 +54,42 @@ pub fn Casebook.observe<Event: Owned, C: Owned>(
   claim result.opened == if opens_case { 1 } else { 0 }
   claim @open_count() == (old self).open_count() + result.net_opened()
 
+  if @contents is none and not opens_case and plan.pasts.is_empty() { return Outcome {} }
+
+  var contents = @contents.take() else Box.of(Contents<Event>.new(plan))
   var outcome = Outcome<Event> {}
   cause = Evidence<Event>.event(sighting)
   if opens_case {
     outcome.opened = 1
-    value = @evaluator.evaluate(plan.root, sighting, meets)
+    value = contents.evaluator.evaluate(plan.root, sighting, meets)
 
     // This makes a breach cite its opening event, and gives an open case a gate of its own.
-    edit circuit = @evaluator.circuit
+    edit circuit = contents.evaluator.circuit
     wire = circuit.pair(:either, :fixed(false, Grounds.citing(cause)), value)
     if wire is :gate(gate) and circuit.value(wire) is none {
       circuit.watch(gate)
-      add_case(edit @open, gate, sighting)
+      add_case(edit contents.open, gate, sighting)
     } else {
       outcome.judge(edit circuit, wire, sighting, sighting.at, [cause])
     }
   } else {
-    @evaluator.pass_on(plan.root, sighting, meets)
+    contents.evaluator.pass_on(plan.root, sighting, meets)
   }
 
-  outcome.collect(edit @evaluator.circuit, edit @open, sighting.at, [cause])
-  @tidy()
+  outcome.collect(edit contents.evaluator.circuit, edit contents.open, sighting.at, [cause])
+  @keep_if_needed(contents)
   outcome
 }
 
 // `wake` has to be called once the clock is past this time.
 pub fn Casebook.next_alarm(self) -> Moment? {
-  claim @evaluator.is_earliest_alarm(result)
+  claim if @contents is some(contents) {
+    contents.evaluator.is_earliest_alarm(result)
+  } else {
+    result is none
+  }
 
-  @evaluator.next_alarm()
+  (try @contents).evaluator.next_alarm()
 }
 
 // Handles everything that's due at the next alarm. Cases are judged after each window closes, or
@@ -84,26 +98,39 @@ pub fn Casebook.wake(edit self) -> Outcome<Event> {
   claim result.opened == 0 and @open_count() == (old self).open_count() + result.net_opened()
 
   alarm = @next_alarm() else panic("only a casebook with an alarm is woken")
+  var contents = @contents.take() else panic("an empty casebook has no alarm")
   var outcome = Outcome<Event> {}
-  @evaluator.wake(alarm, (edit circuit, deadline) => {
-    outcome.collect(edit circuit, edit @open, alarm, deadline.facts())
+  contents.evaluator.wake(alarm, (edit circuit, deadline) => {
+    outcome.collect(edit circuit, edit contents.open, alarm, deadline.facts())
     false
   })
 
-  @tidy()
+  @keep_if_needed(contents)
   outcome
 }
 
-// Settles every case, for a stream that ends at `now`. The casebook mustn't be used again.
+// Settles every case, for a stream that ends at `now`, and leaves the casebook empty.
 pub fn Casebook.close(edit self, now: Moment) -> Outcome<Event> {
   claim result.opened == 0 and @open_count() == (old self).open_count() + result.net_opened()
   claim @open_count() == 0
 
   var outcome = Outcome<Event> {}
-  @evaluator.circuit.close()
-  outcome.collect(edit @evaluator.circuit, edit @open, now, [:end_of_stream(now)])
-  if not @open.is_empty() { panic("the end of the stream gives every gate a value") }
+  var contents = @contents.take() else return outcome
+  contents.evaluator.circuit.close()
+  outcome.collect(edit contents.evaluator.circuit, edit contents.open, now, [:end_of_stream(now)])
+  if not contents.open.is_empty() { panic("the end of the stream gives every gate a value") }
   outcome
+}
+
+fn Casebook.keep_if_needed(edit self, take contents: Box<Contents<Event>>) {
+  if contents.open.is_empty() and not contents.evaluator.looks_back() { return }
+
+  contents.tidy()
+  @contents = contents
+}
+
+fn Contents.new<Event: Owned, C: Owned>(plan: Plan<C>) -> Contents<Event> {
+  Contents { evaluator: Evaluator<Event>.new(plan), open: Map() }
 }
 
 // Judges the cases whose gates have just got a value. `cause` is what has just happened.
@@ -149,7 +176,7 @@ fn add_case<Event: Owned>(
   if open.put(gate, opened_by) is not none { panic("each case has a gate of its own") }
 }
 
-fn Casebook.tidy(edit self) {
+fn Contents.tidy(edit self) {
   claim @open.size == (old @open).size
 
   @evaluator.tidy(@open.size, (edit compaction) => move_cases(edit @open, edit compaction))

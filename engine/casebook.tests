@@ -32,7 +32,7 @@ fn check_with_compactions(edit rng: Rng, rule: Rule<Char>, words: [Text]) {
   plan = plan_for(rule)
   trigger_odds = [0.1, 0.5, 1.0][rng.below(3)]
   history = History { entries: [], now: Moment.epoch() }
-  var trial = Trial { rule, casebook: Casebook<Note>.new(plan), history }
+  var trial = Trial { rule, casebook: Casebook<Note>.new(), history }
   for position, word in words {
     at = trial.history.now
     opens_case = rng.chance(trigger_odds)
@@ -57,7 +57,11 @@ fn check_with_compactions(edit rng: Rng, rule: Rule<Char>, words: [Text]) {
 }
 
 fn Casebook.compact(edit self) {
-  @evaluator.compact(@open.size, (edit compaction) => move_cases(edit @open, edit compaction))
+  edit contents = @contents else return
+  contents.evaluator.compact(
+    contents.open.size,
+    (edit compaction) => move_cases(edit contents.open, edit compaction),
+  )
 }
 
 test "each case agrees with the model and is justified, whenever it's compacted" (seed: Int) {
@@ -84,10 +88,8 @@ test "a breach is of its own case, even where obligations are merged" (seed: Int
   }
 }
 
-// Even the rule's size mustn't show, so it's compared with a new casebook for an empty rule.
 fn expect_blank_unless_open(casebook: Casebook<Text>) {
-  blank = Casebook<Text>.new(plan_for(all_of<Char>([])))
-  expect casebook.open_count() > 0 or casebook == blank
+  expect casebook.open_count() > 0 or casebook == Casebook<Text>.new()
 }
 
 test "a rule that doesn't look back holds nothing while it has no open case" (seed: Int) {
@@ -97,7 +99,7 @@ test "a rule that doesn't look back holds nothing while it has no open case" (se
     if not plan.pasts.is_empty() { continue }
 
     odds = random_odds(edit rng)
-    var casebook = Casebook<Text>.new(plan), at = Moment.epoch()
+    var casebook = Casebook<Text>.new(), at = Moment.epoch()
     for position in 0..60 {
       sighting = Frozen.of(Sighting { position, at, event: random_word(edit rng, odds) })
       _ = casebook.observe(plan, sighting, rng.chance(0.3), meets)
@@ -121,7 +123,7 @@ fn open_at(edit casebook: Casebook<Text>, plan: Plan<Char>, n: Int, word: Str) -
     true,
     meets,
   )
-  casebook.evaluator.circuit.size()
+  casebook.contents?.evaluator.circuit.size() else 0
 }
 
 // No event has w, so a case stays open for good unless a k keeps it.
@@ -139,7 +141,7 @@ test "whatever the rule, settled cases leave no gates behind an old one" {
   for rule in [random_lasting_rule(edit rng), random_rule(edit rng, 1, random_obligation)] {
     plan = plan_for(open_until_k(rule))
     odds = random_odds(edit rng)
-    var casebook = Casebook<Text>.new(plan)
+    var casebook = Casebook<Text>.new()
     for n in 0..2000 {
       word = random_word(edit rng, odds) + if n == 0 { "" } else if n % 3 == 0 { "nk" } else { "n" }
       expect open_at(edit casebook, plan, n, word) < 1500 and 1 <= casebook.open_count() <= 3
@@ -153,7 +155,7 @@ test "whatever the rule, gates are linear in open cases, and are freed when thos
   for rule in [random_lasting_rule(edit rng), random_rule(edit rng, 1, random_obligation)] {
     plan = plan_for(open_until_k(rule))
     odds = random_odds(edit rng)
-    var casebook = Casebook<Text>.new(plan)
+    var casebook = Casebook<Text>.new()
     for n in 0..2000 {
       expect open_at(edit casebook, plan, n, random_word(edit rng, odds) + "n") < 1000 + 100 * n
     }
