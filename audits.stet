@@ -525,6 +525,9 @@ fn Docket.step<Event: Owned, C: Owned, K: Owned + Copy>(
       and tallies[i].breached == (old tallies)[i].breached + count_named(result, checks[i].name)
   }
 
+  // Otherwise a key that's out of the cache would wait for each check's memory in turn.
+  for casebook in @casebooks { casebook.prefetch() }
+
   var breaches = List<Breach<Event, K>>()
   for i in 0..@casebooks.size {
     invariant every j in 0..checks.size {
@@ -553,7 +556,7 @@ fn Docket.step<Event: Owned, C: Owned, K: Owned + Copy>(
     }
 
     tallies[i].add(outcome)
-    breaches.append(named(key, check.name, outcome.breached))
+    if not outcome.breached.is_empty() { breaches.append(named(key, check.name, outcome.breached)) }
   }
 
   if step is :event(sighting) {

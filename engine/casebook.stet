@@ -43,6 +43,11 @@ pub fn Casebook.opening_events(self) -> List<Frozen<Sighting<Event>>> {
   @contents?.open.values() else []
 }
 
+// Asks the processor to start loading what the next call will read.
+pub fn Casebook.prefetch(self) {
+  if @contents is some(contents) { contents.evaluator.prefetch() }
+}
+
 // Every alarm before the event has to be handled first.
 pub fn Casebook.observe<Event: Owned, C: Owned>(
   edit self,
@@ -76,7 +81,10 @@ pub fn Casebook.observe<Event: Owned, C: Owned>(
     contents.evaluator.pass_on(plan.root, sighting, meets)
   }
 
-  outcome.collect(edit contents.evaluator.circuit, edit contents.open, sighting.at, [cause])
+  if not contents.open.is_empty() {
+    outcome.collect(edit contents.evaluator.circuit, edit contents.open, sighting.at, [cause])
+  }
+
   @keep_if_needed(contents)
   outcome
 }

@@ -61,6 +61,11 @@ pub fn Circuit.new() -> Circuit<Fact> { Circuit {} }
 
 pub fn Circuit.size(self) -> Size { @gates.size }
 
+pub fn Circuit.reserve(edit self, gate_count: Size) {
+  @gates.reserve(gate_count)
+  @readers.reserve(gate_count)
+}
+
 pub fn Circuit.value(self, wire: Wire<Fact>) -> Bool? {
   match wire {
     :fixed(value, _) => value
