@@ -192,10 +192,11 @@ A key's alarm costs the logarithm of the number of keys. One machine took 0.4 µ
 rule above, and 3 to 10 µs for five nested operators with windows of 100 to 50,000 events.
 
 A live key with an open deadline takes about 2 KB. Beyond that, memory is linear in open obligations
-and in events inside windows. Obligations that wait for the same thing with no deadline are merged,
-so a million unanswered requests take the room of one, however many kinds of request there are.
-`always` over `all_of` 40 such rules stays under 2 MB, whichever of them each event meets. That
-level grows with the square of the number of parts, to about 40 MB for 300.
+and in events inside windows, apart from some [leftovers](#leftovers). Obligations that wait for the
+same thing with no deadline are merged, so a million unanswered requests take the room of one,
+however many kinds of request there are. `always` over `all_of` 40 such rules stays under 2 MB,
+whichever of them each event meets. That level grows with the square of the number of parts, to
+about 40 MB for 300.
 
 Obligations that differ aren't merged, and deeper nesting can make a new one of nearly every event.
 That can happen when one operator keeps asking about another that has a window or a hold, with
@@ -216,6 +217,35 @@ keeps its own copy of what it needs of that key's past.
 Clearing a key costs the logarithm of the number of keys, and doesn't go through those that stay.
 With a limit of 60 seconds, 500,000 clients who came one a second and were each answered took under
 a second and 2 MB. The table of keys keeps the room that it needed at its fullest.
+
+### Leftovers
+
+Settled cases and old events can still take memory in a monitor's undecided keys, and in an audit's
+checks that look back or have an open case for the key. `finish` frees all of it, and so does
+closing, retiring or clearing the key, or settling the last case of a check that doesn't look back.
+A monitor's key that has a verdict holds only its witness.
+
+- **The latest few settled cases or obligations keep their events, with no time limit.** They're
+  freed in batches as the key has more events, so a silent key keeps them long after their windows
+  have closed. That's up to 7 events for "every request is answered within five seconds", 15 with no
+  deadline, and more for a larger rule. A monitor of that rule took 750 MB for 10,000 clients who
+  each had six requests answered, with 10 KB in each event. A key with many open obligations, or
+  many events in its windows, has larger batches, in proportion to those.
+- **A wait with a deadline stays until it's met, or its deadline passes,** even if its case or
+  obligation was settled some other way. It takes about 1 KB, and holds the event that began it.
+  Take "eventually an answer within 30 days, or eventually a refusal within 30 days", and 500,000
+  requests that are each answered at once. An audit took 440 MB if one case was always open, or if
+  the rule also looked back, and a monitor took 490 MB. One `eventually` of either condition stays
+  level. An `until` that's broken early waits in the same way, and any wait stays at least until its
+  window opens. While one stays, even with no deadline, it goes on starting those inside it.
+- **A look back holds the events that it could still cite.** With a window that starts late, that's
+  each event that meets its goal or breaks its hold until it's old enough, at about 0.2 KB beside
+  the event. After that it's just the latest goal or break, with the events that show it, unless
+  those still wait on the future. A `once` lets that go when it leaves the window. A `since`, or a
+  `once` whose window has no end, keeps it until a later one takes its place.
+
+If your events are large, give the monitor or audit just the parts that its conditions and
+witnesses need.
 
 ## What's proved
 
@@ -295,10 +325,10 @@ Of an audit:
   changes no case's outcome or date. Random audits are compared with the same ones with no limit.
 - That a check's breaches and counts are the same as if it were alone, and a key's breaches too.
   That's also tried with and without an idle limit.
-- That an audit's memory doesn't grow with settled cases, nor an event's cost with open ones. Gates
-  are counted for random rules, and test/audit_load.stet measures the process on up to a million
-  events. It also checks that cleared keys take no memory, and that clearing stays quick with
-  500,000 keys live.
+- That an audit's memory doesn't grow with settled cases once their windows have closed, nor an
+  event's cost with open ones. Gates are counted for random rules, and test/audit_load.stet measures
+  the process on up to a million events. It also checks that cleared keys take no memory, and that
+  clearing stays quick with 500,000 keys live.
 - That a check that doesn't look back holds nothing between cases. That's tried on random rules, and
   test/audit_memory.stet measures the process with large events, far deadlines and 50 checks.
 
