@@ -421,3 +421,17 @@ test "a check that looks back keeps a key's past while it has no open case" {
   expect play(edit audit, ann, "0p 3600s").is_empty()
   expect audit.counts("paid") == Counts { opened: 1, kept: 1 }
 }
+
+test "a breach cites two deadlines that tie, though a fresh start gave their events one position" {
+  // t is a retry.
+  retried = always(holds('t').implies(eventually(holds('a'), within(20s))))
+  rule = any_of([eventually(holds('a'), within(90s)), retried])
+  var audit = limited_audit([Check { name: "retry", trigger: 'r', rule }], 60s)
+  expect play(edit audit, ann, "0r 70t").is_empty()
+  breaches = audit.advance(second(100))
+  expect described(breaches)
+    == ["key 1, retry #0 at 90: 0r, 70t, deadline 90 from 0r, deadline 90 from 70t"]
+  expect breaches[0].witness.evidence.all(
+    item => item is :event(seen) | :deadline(_, seen) and seen.position == 0
+  )
+}
