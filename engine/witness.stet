@@ -1,5 +1,5 @@
 // Turns the grounds of a wire's value into a witness.
-import ../verdicts { Evidence, Witness }
+import ../verdicts { Evidence, Sighting, Witness }
 import ./circuit { Circuit, Wire }
 
 // `cause` is what has just happened, to give the wire its value.
@@ -17,9 +17,19 @@ pub fn witness_for<Event: Owned>(
   }
 
   evidence.extend(cause)
+  Witness { decided_at: now, evidence: in_order_without_repeats(evidence) }
+}
+
+fn in_order_without_repeats<Event: Owned>(
+  take evidence: List<Evidence<Event>>,
+) -> List<Evidence<Event>> {
+  claim every item in old evidence {
+    any kept in result { is_same(item, kept) }
+  }
+
   evidence.sort_by(order_of)
   evidence.dedup_by(order_of)
-  Witness { decided_at: now, evidence }
+  evidence
 }
 
 // A deadline comes after the events at its own time, since those are inside its window.
@@ -29,4 +39,17 @@ fn order_of<Event: Owned>(item: Evidence<Event>) -> (Moment, Int, Int) {
     :deadline(at, opened_by) => (at, 1, opened_by.position)
     :end_of_stream(at) => (at, 2, 0)
   }
+}
+
+spec fn is_same<Event: Owned>(a: Evidence<Event>, b: Evidence<Event>) -> Bool {
+  match a {
+    :event(seen) => b is :event(other) and is_same_event(seen, other)
+    :deadline(at, seen) => b is :deadline(due, other) and at == due and is_same_event(seen, other)
+    :end_of_stream(at) => b is :end_of_stream(end) and at == end
+  }
+}
+
+// A key that starts afresh uses its positions again, but never at the same time.
+spec fn is_same_event<Event: Owned>(a: Sighting<Event>, b: Sighting<Event>) -> Bool {
+  a.at == b.at and a.position == b.position
 }
