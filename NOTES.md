@@ -23,6 +23,7 @@ There are none.
     breached, or their dates.
 12. A check that doesn't look back, and has no open case for a key, holds none of that key's events
     and takes next to no room for it.
+13. A witness never leaves out an event or a deadline because another has the same time or position.
 
 ## Other rules
 - A rule is judged at events, and not at every instant. A monitor's rule starts at the key's first

@@ -269,6 +269,8 @@ Of both a monitor and an audit:
   clearing an audit's idle keys.
 - `retire` and `close` remove their key and its alarm, and leave every other key as it was.
 - `finish` leaves the same keys live.
+- Sorting a witness and removing its repeats loses no event or deadline, even where times or
+  positions tie. Gathering the right ones is only tested.
 
 Of a monitor:
 

@@ -32,12 +32,13 @@ fn in_order_without_repeats<Event: Owned>(
   evidence
 }
 
-// A deadline comes after the events at its own time, since those are inside its window.
-fn order_of<Event: Owned>(item: Evidence<Event>) -> (Moment, Int, Int) {
+// A deadline comes after the events at its own time, since those are inside its window. Two
+// deadlines can share a time and a position, if a key started afresh between their events.
+fn order_of<Event: Owned>(item: Evidence<Event>) -> (Moment, Int, Int, Moment) {
   match item {
-    :event(sighting) => (sighting.at, 0, sighting.position)
-    :deadline(at, opened_by) => (at, 1, opened_by.position)
-    :end_of_stream(at) => (at, 2, 0)
+    :event(sighting) => (sighting.at, 0, sighting.position, sighting.at)
+    :deadline(at, opened_by) => (at, 1, opened_by.position, opened_by.at)
+    :end_of_stream(at) => (at, 2, 0, at)
   }
 }
 
