@@ -12,7 +12,8 @@ There are none.
 4. What one key's events say never affects another key. Keys share only the clock.
 5. A backdated event or advance is refused, and changes nothing.
 6. Memory grows with live keys, open obligations, open cases and events inside time windows, and
-   never just with the length of the stream or with settled cases.
+   never just with the length of the stream or with settled cases. Those may still take memory while
+   their windows are open, and the latest few for longer, as README.md says under Leftovers.
 7. In an audit, every case that turns out false is reported exactly once, by the very call that
    settles it, and no other case is ever reported.
 8. For each check, after every call, opened equals kept plus breached plus dropped plus open, and
