@@ -2,7 +2,9 @@ import ./rules {
   all_of, always, any_of, at_least, between, eventually, holds, negate, once, since, until, within,
 }
 import ./tests/model { entries_of, second }
-import ./tests/scripted { Note, NoteAudit, audit_for, describe_evidence, limited_audit }
+import ./tests/scripted {
+  Note, NoteAudit, audit_for, cited_positions, describe_evidence, limited_audit,
+}
 
 const ann = 1
 const bo = 2
@@ -434,4 +436,73 @@ test "a breach cites two deadlines that tie, though a fresh start gave their eve
   expect breaches[0].witness.evidence.all(
     item => item is :event(seen) | :deadline(_, seen) and seen.position == 0
   )
+}
+
+test "a window of zero is met by a later event at the same time, but not by an earlier one" {
+  var audit = audit_for([Check { ..reply(), rule: eventually(holds('a'), within(0s)) }])
+  expect play(edit audit, ann, "10r 10a").is_empty() and play(edit audit, bo, "10a 10r").is_empty()
+  expect audit.advance(second(10)).is_empty()
+
+  breaches = audit.advance(second(10) + 1us)
+  expect described(breaches) == ["key 2, reply #1 at 10: 10r, deadline 10 from 10r"]
+  expect breaches[0].witness.decided_at == second(10)
+    and cited_positions(breaches[0].witness) == [1, 1]
+  expect audit.counts("reply") == Counts { opened: 2, kept: 1, breached: 1 }
+}
+
+test "an answer that comes before its window opens doesn't count, and isn't cited" {
+  var audit = audit_for([Check { ..reply(), rule: eventually(holds('a'), between(2s, 5s)) }])
+  for (key, script) in [(ann, "0r"), (bo, "0r"), (ann, "1a"), (bo, "2a")] {
+    expect play(edit audit, key, script).is_empty()
+  }
+
+  expect described(audit.advance(second(6))) == ["key 1, reply #0 at 5: 0r, deadline 5 from 0r"]
+  expect audit.counts("reply") == Counts { opened: 2, kept: 1, breached: 1 }
+}
+
+test "closing and finishing keep an unbroken always, and retiring drops it" {
+  // s is a start, and f is a fault.
+  var audit = audit_for([Check { name: "calm", trigger: 's', rule: always(negate(holds('f'))) }])
+  for (key, script) in [(ann, "0s 1s"), (bo, "1s"), (cy, "2s")] {
+    expect play(edit audit, key, script).is_empty()
+  }
+
+  expect audit.close(ann) is some([]) and listed(audit.retire(bo)) == "calm #0"
+  expect audit.finish().is_empty() and audit.live_keys() == [cy]
+  expect audit.counts("calm") == Counts { opened: 4, kept: 3, dropped: 1 }
+}
+
+test "a kept case's other deadline is neither reported nor cited by a later case" {
+  // n is a refusal.
+  rule = any_of([eventually(holds('a'), within(30s)), eventually(holds('n'), within(30s))])
+  var audit = audit_for([Check { ..reply(), rule }])
+  expect play(edit audit, ann, "0r 1a 2r").is_empty() and audit.advance(second(31)).is_empty()
+
+  breaches = audit.advance(second(33))
+  expect described(breaches) == ["key 1, reply #2 at 32: 2r, deadline 32 from 2r"]
+  expect cited_positions(breaches[0].witness) == [2, 2]
+}
+
+test "the shortest limit of all suits a window of zero, and is exact to the microsecond" {
+  var audit = limited_audit([Check { ..paid(), rule: once(holds('p'), within(0s)) }], 1us)
+  expect play(edit audit, ann, "0p 0s").is_empty()
+  expect audit.counts("paid") == Counts { opened: 1, kept: 1 }
+
+  shipped = second(0) + 1us
+  breaches = audit.observe(shipped, Note { key: ann, word: "s" })
+  expect described(breaches) == ["key 1, paid #2 at 0: 0s"]
+  expect breaches[0].witness.decided_at == shipped and cited_positions(breaches[0].witness) == [2]
+  expect audit.advance(shipped + 1us).is_empty() and audit.live_keys() == [ann]
+  expect audit.advance(shipped + 2us).is_empty() and audit.live_keys().is_empty()
+}
+
+test "finishing a copy of an audit leaves the original's cases open" {
+  var audit = audit_for([reply()])
+  expect play(edit audit, ann, "0r").is_empty()
+
+  var finished = copy audit
+  expect described(finished.finish()) == ["key 1, reply #0 at 0: 0r, end 0"]
+  expect play(edit audit, ann, "1a").is_empty()
+  expect audit.counts("reply") == Counts { opened: 1, kept: 1 }
+  expect finished.counts("reply") == Counts { opened: 1, breached: 1 }
 }

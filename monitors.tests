@@ -1,10 +1,15 @@
 import ./rules { always, at_least, between, eventually, holds, negate, once, within }
 import ./tests/model { second }
-import ./tests/scripted { Note, describe, monitor_for, play }
+import ./tests/scripted { Note, cited_positions, describe, monitor_for, play }
 
 // Every request is answered within five seconds.
 fn answered() -> Rule<Char> {
   always(holds('r').implies(eventually(holds('a'), within(5s))))
+}
+
+// Writes each report as its key and its verdict.
+fn described(reports: [Report<Note, Int>]) -> List<Text> {
+  reports.map(report => "{report.key} {describe(report.verdict)}")
 }
 
 test "silence settles a deadline, but only once the clock is past it" {
@@ -103,7 +108,7 @@ test "finishing reports the undecided keys in the order that they started" {
   var monitor = monitor_for(answered())
   for key, script in ["0x", "0r", "6x", "6r"] { _ = play(edit monitor, key, script) }
   _ = monitor.retire(0)
-  expect monitor.finish().map(report => "{report.key} {describe(report.verdict)}")
+  expect described(monitor.finish())
     == ["2 satisfied at 6: 6x, end 6", "3 violated at 6: 6r, end 6"]
 }
 
@@ -114,4 +119,19 @@ test "a verdict from finish is the key's verdict, and a late event doesn't overt
   expect play(edit monitor, 1, "1a").is_empty()
   expect monitor.finish().map(report => describe(report.verdict)) == []
   expect describe(monitor.verdict(1)) == "violated at 0: 0r, end 0" and monitor.alarms.is_empty()
+}
+
+test "a finished key keeps its verdict while others go on, and starts afresh once it's retired" {
+  (ann, bo) = (1, 2)
+  var monitor = monitor_for(answered())
+  expect play(edit monitor, ann, "0r").is_empty()
+  expect described(monitor.finish()) == ["1 violated at 0: 0r, end 0"]
+  expect play(edit monitor, bo, "1r").is_empty() and play(edit monitor, ann, "1r").is_empty()
+  expect described(monitor.advance(second(7))) == ["2 violated at 6: 1r, deadline 6 from 1r"]
+  expect describe(monitor.retire(ann)) == "violated at 0: 0r, end 0"
+
+  expect play(edit monitor, ann, "8r").is_empty()
+  reports = monitor.advance(second(14))
+  expect described(reports) == ["1 violated at 13: 8r, deadline 13 from 8r"]
+  expect reports[0].verdict is :violated(witness) and cited_positions(witness) == [0, 0]
 }

@@ -2,7 +2,7 @@
 import ../audits { Audit, Check }
 import ../monitors { Monitor, Report }
 import ../rules { Rule }
-import ../verdicts { Evidence, Verdict }
+import ../verdicts { Evidence, Verdict, Witness }
 import ./model { entries_of }
 
 pub data Note { key: Int, word: Text }
@@ -47,4 +47,12 @@ pub fn describe_evidence(item: Evidence<Note>) -> Text {
     :deadline(at, seen) => "deadline {at.seconds()} from {seen.at.seconds()}{seen.event.word}"
     :end_of_stream(at) => "end {at.seconds()}"
   }
+}
+
+// The position of each event that's cited, and of the event that set each deadline.
+pub fn cited_positions(witness: Witness<Note>) -> List<Int> {
+  witness.evidence.filter_map(item => match item {
+    :event(seen) | :deadline(_, seen) => some(seen.position)
+    :end_of_stream(_) => none
+  })
 }
