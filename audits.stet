@@ -6,12 +6,11 @@ pub module
 import sorted { SortedMap }
 
 import ./engine/casebook { Breached, Casebook, Outcome }
-import ./engine/evaluator { is_no_later }
-import ./engine/future { earlier }
 import ./engine/plan { Plan, plan_for }
 import ./monitors { Backdated }
 import ./rules { Rule }
 import ./verdicts { Sighting, Witness }
+import ./engine/alarms
 
 // The rule has to be true at each event that meets the trigger. With no trigger, that's every
 // event.
@@ -602,7 +601,7 @@ fn Docket.next_alarm(self) -> Moment? {
   claim @wakes_by(result)
 
   var alarm: Moment? = none
-  for casebook in @casebooks { alarm = earlier(alarm, casebook.next_alarm()) }
+  for casebook in @casebooks { alarm = alarms.earlier(alarm, casebook.next_alarm()) }
   alarm
 }
 
@@ -671,7 +670,7 @@ spec fn Docket.has_taken(self, step: Step<Event>, earlier: Docket<Event>) -> Boo
 }
 
 spec fn Docket.wakes_by(self, alarm: Moment?) -> Bool {
-  every casebook in @casebooks { is_no_later(alarm, casebook.next_alarm()) }
+  every casebook in @casebooks { alarms.is_no_later(alarm, casebook.next_alarm()) }
 }
 
 spec fn has_distinct_names<C: Owned>(checks: [PlannedCheck<C>]) -> Bool {

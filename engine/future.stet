@@ -9,6 +9,7 @@ import ./circuit { Circuit, Compaction, Input, Wire, neutral }
 import ./grounds { Grounds }
 import ./lookahead { Lookahead }
 import ./plan { Operator }
+import ./alarms
 
 pub type Future<Event: Owned> {
   operator: Operator,
@@ -107,7 +108,7 @@ pub fn Future.feed(
 
 // `wake` has to be called once the clock is past this time.
 pub fn Future.next_alarm(self) -> Moment? {
-  earlier(@delayed.first()?.waits_through, @goals_in_window.next_deadline())
+  alarms.earlier(@delayed.first()?.waits_through, @goals_in_window.next_deadline())
 }
 
 // Handles the next alarm. If that was for a deadline, it returns it.
@@ -138,8 +139,4 @@ pub fn Future.move(edit self, edit compaction: Compaction<Evidence<Event>>) {
   @holds_before_window.move(edit compaction)
   if edit @plain_tail is some(tail) { compaction.move_input(edit tail) }
   @goals_in_window.move(edit compaction)
-}
-
-pub fn earlier(a: Moment?, b: Moment?) -> Moment? {
-  if a is some(first) and b is some(second) { min(first, second) } else { a else b }
 }
