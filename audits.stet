@@ -5,7 +5,7 @@ pub module
 
 import sorted { SortedMap }
 
-import ./engine/casebook { Breached, Casebook, Outcome }
+import ./engine/casebook { Breached, Casebook, Outcome, Tester }
 import ./engine/plan { Plan, plan_for }
 import ./monitors { Backdated }
 import ./rules { Rule }
@@ -66,7 +66,7 @@ ShortLimit is Shown {
 pub type Audit<Event: Owned, Condition: Owned + Copy, K: Key + Owned + Copy> {
   checks: List<PlannedCheck<Condition>>,
   tallies: List<Counts>,  // One for each check.
-  meets: fn(Event, Condition) -> Bool,
+  tester: Tester<Event, Condition>,
   key_of: fn(Event) -> K,
   pub readonly now: Moment?,  // The latest time that was given, if there has been one.
   live: Map<K, Docket<Event>>,
@@ -172,7 +172,7 @@ pub fn Audit.new(
       PlannedCheck { name: check.name, trigger: check.trigger, plan: plan_for(check.rule) }
     }),
     tallies: List.filled(checks.size, Counts {}),
-    meets,
+    tester: Tester { meets },
     key_of,
     now: none,
     live: Map(),
@@ -472,7 +472,7 @@ fn Audit.step(edit self, key: K, step: Step<Event>) -> List<Breach<Event, K>> {
   edit docket = @live[key]
   alarm = copy docket.alarm
   expiry = docket.expiry(@idle_limit)
-  breaches = docket.step(key, step, @checks, @meets, edit @tallies)
+  breaches = docket.step(key, step, @checks, @tester, edit @tallies)
   reschedule(edit @alarms, key, docket.serial, alarm, docket.alarm)
   reschedule(edit @expiries, key, docket.serial, expiry, docket.expiry(@idle_limit))
   breaches
@@ -511,7 +511,7 @@ fn Docket.step<Event: Owned, C: Owned, K: Owned + Copy>(
   key: K,
   step: Step<Event>,
   checks: [PlannedCheck<C>],
-  meets: fn(Event, C) -> Bool,
+  tester: Tester<Event, C>,
   edit tallies: List<Counts>,
 ) -> List<Breach<Event, K>> {
   proved require tallies.size == checks.size and @casebooks.size <= checks.size
@@ -544,12 +544,12 @@ fn Docket.step<Event: Owned, C: Owned, K: Owned + Copy>(
       :alarm => if casebook.next_alarm() == @alarm { casebook.wake() } else { Outcome<Event> {} }
       :event(sighting) => {
         opens_case = if check.trigger is some(trigger) {
-          meets(sighting.event, trigger)
+          tester.meets(sighting.event, trigger)
         } else {
           true
         }
 
-        casebook.observe(check.plan, sighting, opens_case, meets)
+        casebook.observe(check.plan, sighting, opens_case, tester)
       }
       :end(now) => casebook.close(now)
     }

@@ -19,6 +19,10 @@ type Contents<Event: Owned> { evaluator: Evaluator<Event>, open: OpenCases<Event
 // Each case's opening event, by the gate that it watches.
 type OpenCases<Event: Owned> = Map<Int, Frozen<Sighting<Event>>>
 
+// Holds the user's function that tests conditions. As a bare parameter it could be any closure, and
+// every type's claims would then be proved only for the closures that this package passes.
+pub data Tester<Event: Owned, Condition: Owned> { meets: fn(Event, Condition) -> Bool }
+
 // What became of the cases in one call. The breached ones are in no particular order.
 pub data Outcome<Event: Owned> {
   opened: Size = 0,
@@ -54,7 +58,7 @@ pub fn Casebook.observe<Event: Owned, C: Owned>(
   plan: Plan<C>,
   sighting: Frozen<Sighting<Event>>,
   opens_case: Bool,
-  meets: fn(Event, C) -> Bool,
+  tester: Tester<Event, C>,
 ) -> Outcome<Event> {
   claim result.opened == if opens_case { 1 } else { 0 }
   claim @open_count() == (old self).open_count() + result.net_opened()
@@ -66,7 +70,7 @@ pub fn Casebook.observe<Event: Owned, C: Owned>(
   cause = Evidence<Event>.event(sighting)
   if opens_case {
     outcome.opened = 1
-    value = contents.evaluator.evaluate(plan.root, sighting, meets)
+    value = contents.evaluator.evaluate(plan.root, sighting, tester.meets)
 
     // This makes a breach cite its opening event, and gives an open case a gate of its own.
     edit circuit = contents.evaluator.circuit
@@ -78,7 +82,7 @@ pub fn Casebook.observe<Event: Owned, C: Owned>(
       outcome.judge(edit circuit, wire, sighting, sighting.at, [cause])
     }
   } else {
-    contents.evaluator.pass_on(plan.root, sighting, meets)
+    contents.evaluator.pass_on(plan.root, sighting, tester.meets)
   }
 
   if not contents.open.is_empty() {

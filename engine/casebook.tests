@@ -39,7 +39,7 @@ fn check_with_compactions(edit rng: Rng, rule: Rule<Char>, words: [Text]) {
     trial.history.entries.push(Entry { at, word })
     if opens_case { trial.open.push(position) }
     sighting = Frozen.of(Sighting { position, at, event: Note { key: 0, word } })
-    trial.check(trial.casebook.observe(plan, sighting, opens_case, has_letter))
+    trial.check(trial.casebook.observe(plan, sighting, opens_case, Tester { meets: has_letter }))
     if rng.chance(0.3) { trial.casebook.compact() }
 
     next = at + random_gap(edit rng)
@@ -102,7 +102,7 @@ test "a rule that doesn't look back holds nothing while it has no open case" (se
     var casebook = Casebook<Text>.new(), at = Moment.epoch()
     for position in 0..60 {
       sighting = Frozen.of(Sighting { position, at, event: random_word(edit rng, odds) })
-      _ = casebook.observe(plan, sighting, rng.chance(0.3), meets)
+      _ = casebook.observe(plan, sighting, rng.chance(0.3), Tester { meets })
       expect_blank_unless_open(casebook)
 
       at += random_gap(edit rng)
@@ -121,7 +121,7 @@ fn open_at(edit casebook: Casebook<Text>, plan: Plan<Char>, n: Int, word: Str) -
     plan,
     Frozen.of(Sighting<Text> { position: n, at: second(n), event: word }),
     true,
-    meets,
+    Tester { meets },
   )
   casebook.contents?.evaluator.circuit.size() else 0
 }
