@@ -12,9 +12,13 @@ import ./witness { witness_for }
 // Unless the rule looks back, a case depends on no earlier event, so the casebook is empty whenever
 // none is open. An audit has one for each check and live key, so an empty one is just one word.
 pub type Casebook<Event: Owned> { contents: Box<Contents<Event>>? }
-  claim if @contents is some(contents) { contents.open.size > 0 or contents.evaluator.looks_back() }
+  claim if @contents is some(contents) { contents.open.size > 0 or contents.looks_back }
 
-type Contents<Event: Owned> { evaluator: Evaluator<Event>, open: OpenCases<Event> }
+type Contents<Event: Owned> {
+  evaluator: Evaluator<Event>,
+  open: OpenCases<Event>,
+  looks_back: Bool,
+}
 
 // Each case's opening event, by the gate that it watches.
 type OpenCases<Event: Owned> = Map<Int, Frozen<Sighting<Event>>>
@@ -63,32 +67,10 @@ pub fn Casebook.observe<Event: Owned, C: Owned>(
   claim result.opened == if opens_case { 1 } else { 0 }
   claim @open_count() == (old self).open_count() + result.net_opened()
 
-  if @contents is none and not opens_case and plan.pasts.is_empty() { return Outcome {} }
+  if not opens_case and not @follows_events(plan) { return Outcome {} }
 
   var contents = @contents.take() else Box.of(Contents<Event>.new(plan))
-  var outcome = Outcome<Event> {}
-  cause = Evidence<Event>.event(sighting)
-  if opens_case {
-    outcome.opened = 1
-    value = contents.evaluator.evaluate(plan.root, sighting, tester.meets)
-
-    // This makes a breach cite its opening event, and gives an open case a gate of its own.
-    edit circuit = contents.evaluator.circuit
-    wire = circuit.pair(:either, :fixed(false, Grounds.citing(cause)), value)
-    if wire is :gate(gate) and circuit.value(wire) is none {
-      circuit.watch(gate)
-      add_case(edit contents.open, gate, sighting)
-    } else {
-      outcome.judge(edit circuit, wire, sighting, sighting.at, [cause])
-    }
-  } else {
-    contents.evaluator.pass_on(plan.root, sighting, tester.meets)
-  }
-
-  if not contents.open.is_empty() {
-    outcome.collect(edit contents.evaluator.circuit, edit contents.open, sighting.at, [cause])
-  }
-
+  outcome = contents.observe(plan, sighting, opens_case, tester)
   @keep_if_needed(contents)
   outcome
 }
@@ -104,19 +86,13 @@ pub fn Casebook.next_alarm(self) -> Moment? {
   (try @contents).evaluator.next_alarm()
 }
 
-// Handles everything that's due at the next alarm. Cases are judged after each window closes, or
-// they would cite deadlines that belong to other cases.
+// Handles everything that's due at the next alarm.
 pub fn Casebook.wake(edit self) -> Outcome<Event> {
   claim result.opened == 0 and @open_count() == (old self).open_count() + result.net_opened()
 
   alarm = @next_alarm() else panic("only a casebook with an alarm is woken")
   var contents = @contents.take() else panic("an empty casebook has no alarm")
-  var outcome = Outcome<Event> {}
-  contents.evaluator.wake(alarm, (edit circuit, deadline) => {
-    outcome.collect(edit circuit, edit contents.open, alarm, deadline.facts())
-    false
-  })
-
+  outcome = contents.wake(alarm)
   @keep_if_needed(contents)
   outcome
 }
@@ -126,23 +102,96 @@ pub fn Casebook.close(edit self, now: Moment) -> Outcome<Event> {
   claim result.opened == 0 and @open_count() == (old self).open_count() + result.net_opened()
   claim @open_count() == 0
 
-  var outcome = Outcome<Event> {}
-  var contents = @contents.take() else return outcome
-  contents.evaluator.circuit.close()
-  outcome.collect(edit contents.evaluator.circuit, edit contents.open, now, [:end_of_stream(now)])
-  if not contents.open.is_empty() { panic("the end of the stream gives every gate a value") }
-  outcome
+  var contents = @contents.take() else return Outcome {}
+  contents.close(now)
 }
 
+// Whether an event matters even if it opens no case.
+fn Casebook.follows_events<Event: Owned, C: Owned>(self, plan: Plan<C>) -> Bool {
+  @contents is not none or plan.looks_back()
+}
+
+// Puts back the contents that a call took out, or else leaves the casebook empty.
 fn Casebook.keep_if_needed(edit self, take contents: Box<Contents<Event>>) {
-  if contents.open.is_empty() and not contents.evaluator.looks_back() { return }
+  if contents.open.is_empty() and not contents.looks_back { return }
 
   contents.tidy()
   @contents = contents
 }
 
 fn Contents.new<Event: Owned, C: Owned>(plan: Plan<C>) -> Contents<Event> {
-  Contents { evaluator: Evaluator<Event>.new(plan), open: Map() }
+  claim result.looks_back == plan.looks_back()
+
+  Contents { evaluator: Evaluator<Event>.new(plan), open: Map(), looks_back: plan.looks_back() }
+}
+
+fn Contents.observe<Event: Owned, C: Owned>(
+  edit self,
+  plan: Plan<C>,
+  sighting: Frozen<Sighting<Event>>,
+  opens_case: Bool,
+  tester: Tester<Event, C>,
+) -> Outcome<Event> {
+  var outcome = Outcome<Event> {}
+  cause = Evidence<Event>.event(sighting)
+  if opens_case {
+    value = @evaluator.evaluate(plan.root, sighting, tester.meets)
+    @open_case(edit outcome, sighting, value, cause)
+  } else {
+    @evaluator.pass_on(plan.root, sighting, tester.meets)
+  }
+
+  if not @open.is_empty() {
+    outcome.collect(edit @evaluator.circuit, edit @open, sighting.at, [cause])
+  }
+
+  outcome
+}
+
+// `value` is the rule's value at the opening event. If that's known, the case is judged at once.
+fn Contents.open_case(
+  edit self,
+  edit outcome: Outcome<Event>,
+  opened_by: Frozen<Sighting<Event>>,
+  take value: Wire<Evidence<Event>>,
+  cause: Evidence<Event>,
+) {
+  outcome.opened += 1
+
+  // This makes a breach cite its opening event, and gives an open case a gate of its own.
+  edit circuit = @evaluator.circuit
+  wire = circuit.pair(:either, :fixed(false, Grounds.citing(cause)), value)
+  if wire is :gate(gate) and circuit.value(wire) is none {
+    circuit.watch(gate)
+    add_case(edit @open, gate, opened_by)
+  } else {
+    outcome.judge(edit circuit, wire, opened_by, opened_by.at, [cause])
+  }
+}
+
+// Cases are judged after each window closes, or they would cite other cases' deadlines.
+fn Contents.wake(edit self, alarm: Moment) -> Outcome<Event> {
+  var outcome = Outcome<Event> {}
+  @evaluator.wake(alarm, (edit circuit, deadline) => {
+    outcome.collect(edit circuit, edit @open, alarm, deadline.facts())
+    false
+  })
+
+  outcome
+}
+
+fn Contents.close(edit self, now: Moment) -> Outcome<Event> {
+  var outcome = Outcome<Event> {}
+  @evaluator.circuit.close()
+  outcome.collect(edit @evaluator.circuit, edit @open, now, [:end_of_stream(now)])
+  if not @open.is_empty() { panic("the end of the stream gives every gate a value") }
+  outcome
+}
+
+fn Contents.tidy(edit self) {
+  claim @open.size == (old @open).size
+
+  @evaluator.tidy(@open.size, (edit compaction) => move_cases(edit @open, edit compaction))
 }
 
 // Judges the cases whose gates have just got a value. `cause` is what has just happened.
@@ -186,12 +235,6 @@ fn add_case<Event: Owned>(
   take opened_by: Frozen<Sighting<Event>>,
 ) {
   if open.put(gate, opened_by) is not none { panic("each case has a gate of its own") }
-}
-
-fn Contents.tidy(edit self) {
-  claim @open.size == (old @open).size
-
-  @evaluator.tidy(@open.size, (edit compaction) => move_cases(edit @open, edit compaction))
 }
 
 // The gates get new numbers. A new table also gives back the room that settled cases took.

@@ -29,8 +29,6 @@ pub fn Evaluator.new<Event: Owned, C: Owned>(plan: Plan<C>) -> Evaluator<Event> 
   }
 }
 
-pub fn Evaluator.looks_back(self) -> Bool { not @pasts.is_empty() }
-
 pub fn Evaluator.prefetch(self) { @pasts.prefetch(0) }
 
 // Returns a node's value at the event. Every alarm before the event has to be handled first.

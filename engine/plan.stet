@@ -26,6 +26,9 @@ pub fn plan_for<C: Owned + Copy>(rule: Rule<C>) -> Plan<C> {
   Plan { root, futures: planner.futures, pasts: planner.pasts }
 }
 
+// Whether the rule has a `once` or a `since`, and so can depend on earlier events.
+pub fn Plan.looks_back(self) -> Bool { not @pasts.is_empty() }
+
 // The latest end of any window that looks back, or none if one of them has no end.
 pub fn Plan.longest_look_back(self) -> Duration? {
   claim every limit: Duration {
