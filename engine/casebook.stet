@@ -53,7 +53,7 @@ pub fn Casebook.opening_events(self) -> List<Frozen<Sighting<Event>>> {
 
 // Asks the processor to start loading what the next call will read.
 pub fn Casebook.prefetch(self) {
-  if @contents is some(contents) { contents.evaluator.prefetch() }
+  if @contents is some(contents) { contents.evaluator.prefetch_pasts() }
 }
 
 // Every alarm before the event has to be handled first.

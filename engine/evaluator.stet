@@ -11,6 +11,9 @@ import ./alarms
 // Fewer entries than this hold too little memory to be worth a compaction.
 pub const smallest_burst = 32
 
+// About how many gates a window takes, with those that read it.
+const gates_for_a_window = 8
+
 pub type Evaluator<Event: Owned> {
   pub circuit: Circuit<Evidence<Event>>,
   futures: List<Future<Event>>,
@@ -29,7 +32,10 @@ pub fn Evaluator.new<Event: Owned, C: Owned>(plan: Plan<C>) -> Evaluator<Event> 
   }
 }
 
-pub fn Evaluator.prefetch(self) { @pasts.prefetch(0) }
+// Asks the processor to start loading the operators that look back. An audit keeps those for every
+// live key and feeds them each event, so they're what's likely to have left the cache. Those that
+// look ahead have work to do only while something waits on them.
+pub fn Evaluator.prefetch_pasts(self) { @pasts.prefetch(0) }
 
 // Returns a node's value at the event. Every alarm before the event has to be handled first.
 pub fn Evaluator.evaluate<Event: Owned, C: Owned>(
@@ -57,7 +63,7 @@ pub fn Evaluator.evaluate<Event: Owned, C: Owned>(
       total
     }
     :future(slot, _, _) => {
-      value = @futures[slot].ask(edit @circuit, sighting)
+      value = @ask_future(slot, sighting)
       @pass_on(node, sighting, meets)
       value
     }
@@ -66,6 +72,22 @@ pub fn Evaluator.evaluate<Event: Owned, C: Owned>(
       @pasts[slot].ask(edit @circuit, sighting)
     }
   }
+}
+
+fn Evaluator.ask_future(
+  edit self,
+  slot: Int,
+  sighting: Frozen<Sighting<Event>>,
+) -> Wire<Evidence<Event>> {
+  edit future = @futures[slot]
+
+  // A circuit that begins with a window gets room for it at once, since regrowing adds up where
+  // evaluators are short-lived. Other circuits may never need so much.
+  if @circuit.size() == 0 and future.sets_deadline_at_once() {
+    @circuit.reserve(gates_for_a_window)
+  }
+
+  future.ask(edit @circuit, sighting)
 }
 
 // Gives the event to the operators in a node that need it, without opening an obligation for the

@@ -49,6 +49,11 @@ pub fn Future.ask(
   circuit.pair(join, :fixed(not join.decisive, Grounds.citing(Evidence<Event>.event(start))), value)
 }
 
+// Whether `ask` opens a window that has a deadline, with no delay.
+pub fn Future.sets_deadline_at_once(self) -> Bool {
+  @operator.window.from == 0s and @operator.window.to is not none
+}
+
 fn Future.delay(
   edit self,
   edit circuit: Circuit<Evidence<Event>>,

@@ -9,9 +9,6 @@
 import ./circuit { Circuit, Compaction, Input, Join, Wire, neutral }
 import ./grounds { Grounds }
 
-// About how many gates a window takes, with those that read it.
-const gates_for_a_window = 8
-
 pub type Lookahead<Fact: Owned> {
   join: Join,
   windows: Deque<OpenWindow<Fact>> = Deque(),
@@ -41,9 +38,6 @@ pub fn Lookahead.open(
   take grounds: Grounds<Fact>,
 ) -> Wire<Fact> {
   require deadline >= (@windows.last()?.deadline else deadline)
-
-  // An audit keeps starting new circuits, which would otherwise regrow for their first window.
-  if circuit.size() == 0 { circuit.reserve(gates_for_a_window) }
 
   at_end = not @join.decisive
   stretch = circuit.input(at_end)
