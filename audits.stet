@@ -3,10 +3,9 @@
 
 pub module
 
-import sorted { SortedMap }
-
 import ./engine/casebook { Breached, Casebook, Outcome, Tester }
 import ./engine/plan { Plan, plan_for }
+import ./engine/schedule { Schedule, Slot }
 import ./monitors { Backdated }
 import ./rules { Rule }
 import ./verdicts { Sighting, Witness }
@@ -70,9 +69,9 @@ pub type Audit<Event: Owned, Condition: Owned + Copy, K: Key + Owned + Copy> {
   key_of: fn(Event) -> K,
   pub readonly now: Moment?,  // The latest time that was given, if there has been one.
   live: Map<K, Docket<Event>>,
-  alarms: SortedMap<(Moment, Int), K>,  // At most one for each key, by time and serial number.
+  alarms: Schedule<K>,
   idle_limit: Duration?,
-  expiries: SortedMap<(Moment, Int), K>,  // Likewise, when each key can be cleared.
+  expiries: Schedule<K>,  // When each key can be cleared.
   next_serial: Int,
 }
   claim @tallies.size == @checks.size and has_distinct_names(@checks)
@@ -91,28 +90,12 @@ pub type Audit<Event: Owned, Condition: Owned + Copy, K: Key + Owned + Copy> {
   }
 
   // `alarms` has each key's alarm, and nothing else. No casebook needs waking before that.
-  claim @alarms.is_valid()
+  claim every key: K { @alarms.has_only_at(key, @live.get(key)?.alarm_slot()) }
   claim every _, docket in @live { docket.wakes_by(docket.alarm) }
-  claim every key, docket in @live {
-    if docket.alarm is some(at) { @alarms.get((at, docket.serial)) == key }
-  }
-
-  claim every entry in @alarms.entries() {
-    @live.get(entry.value) is some(docket)
-      and docket.alarm == entry.key.0
-      and docket.serial == entry.key.1
-  }
 
   // `expiries` has each key's expiry, and nothing else.
-  claim @expiries.is_valid()
-  claim every key, docket in @live {
-    if docket.expiry(@idle_limit) is some(at) { @expiries.get((at, docket.serial)) == key }
-  }
-
-  claim every entry in @expiries.entries() {
-    @live.get(entry.value) is some(docket)
-      and docket.expiry(@idle_limit) == entry.key.0
-      and docket.serial == entry.key.1
+  claim every key: K {
+    @expiries.has_only_at(key, @live.get(key)?.expiry_slot(@idle_limit))
   }
 
   claim if @idle_limit is some(limit) { limit > 0s }
@@ -176,9 +159,9 @@ pub fn Audit.new(
     key_of,
     now: none,
     live: Map(),
-    alarms: SortedMap.new(),
+    alarms: Schedule.new(),
     idle_limit: none,
-    expiries: SortedMap.new(),
+    expiries: Schedule.new(),
     next_serial: 0,
   }
 }
@@ -309,21 +292,19 @@ pub fn Audit.advance(edit self, to: Moment) -> List<Breach<Event, K>> fails Back
 
   @now = to
   var breaches = List<Breach<Event, K>>()
-  while @alarms.first() is some(alarm) and alarm.key.0 < to {
+  while @alarms.first_due(to) is some(key) {
     invariant @differs_only_where_due(to, old self)
     invariant @has_cleared_only_idle(to, old self) and @has_dropped_none(old self)
 
-    key = copy alarm.value
     breaches.append(@step(key, :alarm))
   }
 
-  while @expiries.first() is some(expiry) and expiry.key.0 < to {
+  while @expiries.first_due(to) is some(key) {
     invariant @differs_only_where_due(to, old self)
     invariant @has_cleared_only_idle(to, old self) and @has_dropped_none(old self)
     invariant @has_counted(breaches, old self)
     invariant every key: K { not @is_due(key, to) }
 
-    key = copy expiry.value
     @forget(key)
   }
 
@@ -392,8 +373,8 @@ fn Audit.forget(edit self, key: K) {
   claim (old @live)[key].has_open_case() or @has_dropped_none(old self)
 
   docket = @live.swap_remove(key) else panic("only a live key is forgotten")
-  if docket.alarm is some(at) { _ = @alarms.remove((at, docket.serial)) }
-  if docket.expiry(@idle_limit) is some(at) { _ = @expiries.remove((at, docket.serial)) }
+  @alarms.move(key, docket.alarm_slot(), none)
+  @expiries.move(key, docket.expiry_slot(@idle_limit), none)
   docket.drop(edit @tallies)
 }
 
@@ -404,7 +385,7 @@ fn Audit.start(edit self, key: K, at: Moment) {
 
   casebooks = List.filled_by(@checks.size, _ => Casebook<Event>.new())
   docket = Docket { casebooks, serial: @next_serial, latest_event_at: at }
-  reschedule(edit @expiries, key, docket.serial, none, docket.expiry(@idle_limit))
+  @expiries.move(key, none, docket.expiry_slot(@idle_limit))
   @live[key] = docket
   @next_serial += 1
 }
@@ -424,13 +405,9 @@ fn Audit.restart(edit self, key: K) {
   claim @live[key].alarm == (old @live)[key].alarm and @is_fresh(key)
 
   edit docket = @live[key]
-  reschedule(edit @alarms, key, docket.serial, docket.alarm, none)
-  prove every entry in @alarms.entries() {
-    entry.value != key and (old @alarms).entries().has(entry)
-  }
-
+  alarm = docket.alarm_slot()
   docket.restart(@next_serial)
-  reschedule(edit @alarms, key, docket.serial, none, docket.alarm)
+  @alarms.move(key, alarm, docket.alarm_slot())
   @next_serial += 1
 }
 
@@ -470,39 +447,11 @@ fn Audit.step(edit self, key: K, step: Step<Event>) -> List<Breach<Event, K>> {
   claim @live[key].has_taken(step, (old @live)[key]) and @has_dropped_none(old self)
 
   edit docket = @live[key]
-  alarm = copy docket.alarm
-  expiry = docket.expiry(@idle_limit)
+  (alarm, expiry) = (docket.alarm_slot(), docket.expiry_slot(@idle_limit))
   breaches = docket.step(key, step, @checks, @tester, edit @tallies)
-  reschedule(edit @alarms, key, docket.serial, alarm, docket.alarm)
-  reschedule(edit @expiries, key, docket.serial, expiry, docket.expiry(@idle_limit))
+  @alarms.move(key, alarm, docket.alarm_slot())
+  @expiries.move(key, expiry, docket.expiry_slot(@idle_limit))
   breaches
-}
-
-// Moves a key from one time in a schedule to another. A time of none means that it isn't there.
-fn reschedule<K: Key + Owned + Copy>(
-  edit schedule: SortedMap<(Moment, Int), K>,
-  key: K,
-  serial: Int,
-  from: Moment?,
-  to: Moment?,
-) {
-  proved require schedule.is_valid() and if from is some(at) { schedule.get((at, serial)) == key }
-  claim schedule.is_valid() and if to is some(at) { schedule.get((at, serial)) == key }
-  claim every slot: (Moment, Int) {
-    slot.1 == serial or schedule.get(slot) == (old schedule).get(slot)
-  }
-
-  claim every entry in schedule.entries() {
-    if entry.key.1 == serial and to == entry.key.0 {
-      entry.value == key
-    } else {
-      (old schedule).entries().has(entry) and not (entry.key.1 == serial and from == entry.key.0)
-    }
-  }
-
-  if from == to { return }
-  if from is some(at) { _ = schedule.remove((at, serial)) }
-  if to is some(at) { _ = schedule.put((at, serial), key) }
 }
 
 // The breaches all have the same date, so they're returned in the order of ties.
@@ -605,14 +554,16 @@ fn Docket.next_alarm(self) -> Moment? {
   alarm
 }
 
+fn Docket.alarm_slot(self) -> Slot? { (try @alarm, @serial) }
+
 // The key is cleared once the clock is past this time. It has none while a case is open, since
 // dropping that case could lose a breach, and closing it could report one that isn't.
-fn Docket.expiry(self, idle_limit: Duration?) -> Moment? {
+fn Docket.expiry_slot(self, idle_limit: Duration?) -> Slot? {
   limit = try idle_limit
   if @casebooks.any(casebook => casebook.open_count() > 0) { return none }
 
   // A sum is clamped at the last Moment. The clock can't pass that, so this stays exact.
-  @latest_event_at + limit
+  (@latest_event_at + limit, @serial)
 }
 
 fn Counts.add<Event: Owned>(edit self, outcome: Outcome<Event>) {

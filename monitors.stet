@@ -3,10 +3,9 @@
 
 pub module
 
-import sorted { SortedMap }
-
 import ./engine/instance { Instance }
 import ./engine/plan { Plan, plan_for }
+import ./engine/schedule { Schedule, Slot }
 import ./rules { Rule }
 import ./verdicts { Decided, Verdict }
 
@@ -16,7 +15,7 @@ pub type Monitor<Event: Owned, Condition: Owned + Copy, K: Key + Owned + Copy> {
   key_of: fn(Event) -> K,
   pub readonly now: Moment?,  // The latest time that was given, if there has been one.
   live: Map<K, State<Event>>,
-  alarms: SortedMap<(Moment, Int), K>,  // At most one for each key, by time and serial number.
+  alarms: Schedule<K>,
   next_serial: Int,
 }
   claim @now is not none or @live.is_empty()
@@ -34,22 +33,11 @@ pub type Monitor<Event: Owned, Condition: Owned + Copy, K: Key + Owned + Copy> {
   }
 
   // `alarms` has the alarm that each undecided key's instance is waiting for, and nothing else.
-  claim @alarms.is_valid()
   claim every _, state in @live {
     if state is :watching(watch) { watch.alarm == watch.instance.next_alarm() }
   }
 
-  claim every key, state in @live {
-    if state is :watching(watch) and watch.alarm is some(at) {
-      @alarms.get((at, watch.serial)) == key
-    }
-  }
-
-  claim every entry in @alarms.entries() {
-    @live.get(entry.value) is some(:watching(watch))
-      and watch.alarm == entry.key.0
-      and watch.serial == entry.key.1
-  }
+  claim every key: K { @alarms.has_only_at(key, @live.get(key)?.alarm_slot()) }
 
 type State<Event: Owned> = watching(Watch<Event>) | decided(Decided<Event>)
 
@@ -79,7 +67,7 @@ pub fn Monitor.new(
     key_of,
     now: none,
     live: Map(),
-    alarms: SortedMap.new(),
+    alarms: Schedule.new(),
     next_serial: 0,
   }
 }
@@ -138,11 +126,10 @@ pub fn Monitor.advance(edit self, to: Moment) -> List<Report<Event, K>> fails Ba
 
   @now = to
   var reports = List<Report<Event, K>>()
-  while @alarms.first() is some(alarm) and alarm.key.0 < to {
+  while @alarms.first_due(to) is some(key) {
     invariant @has_news(reports, old self)
     invariant @differs_only_where_due(to, old self)
 
-    key = copy alarm.value
     if @step(key, :alarm) is some(report) { reports.push(report) }
   }
 
@@ -255,10 +242,7 @@ fn Monitor.serial(self, key: K) -> Int {
 
 fn Monitor.remove(edit self, key: K) -> State<Event>? {
   state = try @live.swap_remove(key)
-  if state is :watching(watch) and watch.alarm is some(at) {
-    _ = @alarms.remove((at, watch.serial))
-  }
-
+  @alarms.move(key, state.alarm_slot(), none)
   state
 }
 
@@ -298,16 +282,19 @@ fn Monitor.step(edit self, key: K, take step: Step<Event>) -> Report<Event, K>? 
     :event(at, event) => watch.instance.observe(@plan, at, event, @meets)
   }
 
-  alarm = if verdict is :undecided { watch.instance.next_alarm() } else { none }
-  if alarm != watch.alarm {
-    if watch.alarm is some(at) { _ = @alarms.remove((at, watch.serial)) }
-    if alarm is some(at) { _ = @alarms.put((at, watch.serial), key) }
-    watch.alarm = alarm
-  }
+  slot = watch.alarm_slot()
+  watch.alarm = if verdict is :undecided { watch.instance.next_alarm() } else { none }
+  @alarms.move(key, slot, watch.alarm_slot())
 
   if verdict is :undecided { return none }
   @live[key] = :decided(verdict)
   Report { key, verdict }
+}
+
+fn Watch.alarm_slot(self) -> Slot? { (try @alarm, @serial) }
+
+fn State.alarm_slot(self) -> Slot? {
+  if self is :watching(watch) { watch.alarm_slot() } else { none }
 }
 
 // Every key that was satisfied or violated still is, with the same witness.
@@ -377,9 +364,7 @@ spec fn Monitor.differs_only_where_due(
 }
 
 spec fn Monitor.is_same_at(self, key: K, earlier: Monitor<Event, Condition, K>) -> Bool {
-  identical(@live.get(key), earlier.live.get(key)) and every slot: (Moment, Int) {
-    (@alarms.get(slot) == key) == (earlier.alarms.get(slot) == key)
-  }
+  identical(@live.get(key), earlier.live.get(key)) and @alarms.is_same_for(key, earlier.alarms)
 }
 
 spec fn Monitor.has_taken_event(self, key: K, earlier: Monitor<Event, Condition, K>) -> Bool {
