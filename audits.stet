@@ -3,8 +3,8 @@
 
 pub module
 
-import ./audit/checks { PlannedCheck, has_distinct_names }
-import ./audit/docket { Docket, Step, count_named }
+import ./audit/checks { PlannedCheck, Step, has_distinct_names }
+import ./audit/docket { Docket, count_named }
 import ./engine/casebook { Outcome, Tester }
 import ./engine/plan { plan_for }
 import ./engine/schedule { Schedule }
@@ -78,7 +78,7 @@ pub type Audit<Event: Owned, Condition: Owned + Copy, K: Key + Owned + Copy> {
   next_serial: Int,
 }
   claim @tallies.size == @checks.size and has_distinct_names(@checks)
-  claim every _, docket in @live { docket.casebooks.size <= @checks.size }
+  claim every _, docket in @live { docket.suits(@checks.size) }
 
   // Every case is accounted for, and those that are counted as open are the ones that keys hold.
   claim every counts in @tallies { counts.is_balanced() }
@@ -276,14 +276,14 @@ pub fn Audit.advance(edit self, to: Moment) -> List<Breach<Event, K>> fails Back
 
   @now = to
   var breaches = List<Breach<Event, K>>()
-  while @alarms.first_due(to) is some(key) {
+  while @alarms.first_due(to) is some((at, key)) {
     invariant @differs_only_where_due(to, old self)
     invariant @has_cleared_only_idle(to, old self) and @has_dropped_none(old self)
 
-    breaches.append(@step(key, :alarm))
+    breaches.append(@step(key, :alarm(at)))
   }
 
-  while @expiries.first_due(to) is some(key) {
+  while @expiries.first_due(to) is some((_, key)) {
     invariant @differs_only_where_due(to, old self)
     invariant @has_cleared_only_idle(to, old self) and @has_dropped_none(old self)
     invariant @has_counted(breaches, old self)
@@ -333,13 +333,13 @@ pub fn Audit.close(edit self, key: K) -> List<Breach<Event, K>>? {
 pub fn Audit.finish(edit self) -> List<Breach<Event, K>> {
   claim @has_counted(result, old self) and @now == old @now
   claim every key: K { @live.has(key) == (old @live).has(key) }
-  claim every _, docket in @live { docket.casebooks.is_empty() }
+  claim every _, docket in @live { docket.has_ended() }
   claim every key, docket in @live { docket.has_seen_the_same((old @live)[key]) }
 
   keys = @live_keys()
   var breaches = List<Breach<Event, K>>()
   for at, key in keys {
-    invariant every other in keys[..at] { @live[other].casebooks.is_empty() }
+    invariant every other in keys[..at] { @live[other].has_ended() }
 
     breaches.append(@end(key))
   }
@@ -399,13 +399,16 @@ fn Audit.step(edit self, key: K, step: Step<Event>) -> List<Breach<Event, K>> {
   // Otherwise a late event could meet a deadline that has elapsed.
   proved require if step is :event(sighting) { not @is_due(key, sighting.at) }
 
+  // Otherwise no casebook would be woken.
+  proved require if step is :alarm(at) { @live.get(key)?.alarm == at }
+
   // An event's position counts the events that its key has had since it last started.
   proved require if step is :event(sighting) {
     @live.get(key) is some(docket) and sighting.position == docket.event_count
   }
 
   claim @live.has(key) and @differs_only_at(key, old self) and @has_counted(result, old self)
-  claim if step is :end(_) { @live[key].casebooks.is_empty() }
+  claim if step is :end(_) { @live[key].has_ended() }
   claim @live[key].has_taken(step, (old @live)[key]) and @has_dropped_none(old self)
 
   edit docket = @live[key]

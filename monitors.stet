@@ -126,7 +126,7 @@ pub fn Monitor.advance(edit self, to: Moment) -> List<Report<Event, K>> fails Ba
 
   @now = to
   var reports = List<Report<Event, K>>()
-  while @alarms.first_due(to) is some(key) {
+  while @alarms.first_due(to) is some((_, key)) {
     invariant @has_news(reports, old self)
     invariant @differs_only_where_due(to, old self)
 

@@ -1,26 +1,33 @@
 // What an audit keeps for one live key.
 import ../audits { Breach, Counts, OpenCase }
 import ../engine/alarms { earlier, is_no_later }
-import ../engine/casebook { Breached, Casebook, Outcome, Tester }
+import ../engine/casebook { Breached, Casebook, Tester }
 import ../engine/schedule { Slot }
 import ../verdicts { Sighting }
-import ./checks { PlannedCheck, has_distinct_names }
+import ./checks { PlannedCheck, Step, has_distinct_names }
 
-// One key's cases. Each check has its own casebook, so that no check can affect another.
 pub type Docket<Event: Owned> {
-  // A key that has ended has none, and so ignores events.
-  pub readonly casebooks: List<Casebook<Event>>,
+  stage: Stage<Event>,
   pub readonly serial: Int,  // Serial numbers count the keys as they start.
   pub readonly latest_event_at: Moment,
   pub readonly event_count: Int = 0,
-  pub readonly alarm: Moment? = none,  // The key's time in the audit's `alarms`.
+  pub readonly alarm: Moment? = none,  // The earliest of its casebooks' alarms.
 }
 
-pub type Step<Event: Owned> = alarm | event(Frozen<Sighting<Event>>) | end(Moment)
+// Each check has its own casebook, so that no check can affect another. A key that has ended opens
+// no more cases, though its events still keep it from being idle.
+type Stage<Event: Owned> = running(List<Casebook<Event>>) | ended
 
 pub fn Docket.new(check_count: Size, serial: Int, at: Moment) -> Docket<Event> {
   casebooks = List.filled_by(check_count, _ => Casebook<Event>.new())
-  Docket { casebooks, serial, latest_event_at: at }
+  Docket { stage: :running(casebooks), serial, latest_event_at: at }
+}
+
+fn Docket.casebooks(self) -> [Casebook<Event>] {
+  match @stage {
+    :running(casebooks) => casebooks
+    :ended => []
+  }
 }
 
 // In the order of their opening events, and then of the checks.
@@ -29,7 +36,7 @@ pub fn Docket.open_cases<Event: Owned, C: Owned>(
   checks: [PlannedCheck<C>],
 ) -> List<OpenCase<Event>> {
   var cases = List<OpenCase<Event>>()
-  for i, casebook in @casebooks {
+  for i, casebook in @casebooks() {
     for opened_by in casebook.opening_events() {
       cases.push(OpenCase { check: checks[i].name, opened_by })
     }
@@ -43,10 +50,10 @@ pub fn Docket.open_cases<Event: Owned, C: Owned>(
 pub fn Docket.restart(edit self, serial: Int) {
   proved require @wakes_by(@alarm)
   claim @serial == serial and @event_count == 0 and @alarm == old @alarm and @wakes_by(@alarm)
-  claim @casebooks.size == (old @casebooks).size
-  claim every i, casebook in @casebooks {
+  claim @casebooks().size == (old self).casebooks().size and @has_ended() == (old self).has_ended()
+  claim every i, casebook in @casebooks() {
     if (old self).open_count(i) > 0 {
-      identical(casebook, (old @casebooks)[i])
+      identical(casebook, (old self).casebooks()[i])
     } else {
       casebook.open_count() == 0
     }
@@ -54,12 +61,13 @@ pub fn Docket.restart(edit self, serial: Int) {
 
   @serial = serial
   @event_count = 0
-  for edit casebook in @casebooks {
+  :running(casebooks) = edit @stage else return
+  for edit casebook in casebooks {
     if casebook.open_count() == 0 { casebook = Casebook<Event>.new() }
   }
 }
 
-// The breaches all have the same date, so they're returned in the order of ties.
+// Moves the key's cases on, adds what became of them to `tallies`, and returns the breaches.
 pub fn Docket.step<Event: Owned, C: Owned, K: Owned + Copy>(
   edit self,
   key: K,
@@ -68,48 +76,14 @@ pub fn Docket.step<Event: Owned, C: Owned, K: Owned + Copy>(
   tester: Tester<Event, C>,
   edit tallies: List<Counts>,
 ) -> List<Breach<Event, K>> {
-  proved require tallies.size == checks.size and @casebooks.size <= checks.size
+  proved require tallies.size == checks.size and @suits(checks.size)
   proved require has_distinct_names(checks)
   claim tallies.size == checks.size and @has_taken(step, old self) and @wakes_by(@alarm)
   claim every i in 0..checks.size { tallies[i].dropped == (old tallies)[i].dropped }
-  claim @casebooks.size == if step is :end(_) { 0 } else { (old @casebooks).size }
+  claim @suits(checks.size) and @has_ended() == (step is :end(_) or (old self).has_ended())
   claim every i in 0..checks.size {
     tallies[i].follows((old tallies)[i], @open_count(i) - (old self).open_count(i))
       and tallies[i].breached == (old tallies)[i].breached + count_named(result, checks[i].name)
-  }
-
-  // Otherwise a key that's out of the cache would wait for each check's memory in turn.
-  for casebook in @casebooks { casebook.prefetch() }
-
-  var breaches = List<Breach<Event, K>>()
-  for i in 0..@casebooks.size {
-    invariant every j in 0..checks.size {
-      tallies[j].follows((old tallies)[j], @open_count(j) - (old self).open_count(j))
-        and tallies[j].breached == (old tallies)[j].breached + count_named(breaches, checks[j].name)
-    }
-
-    invariant if step is :end(_) {
-      every j in 0..i { @open_count(j) == 0 }
-    }
-
-    edit casebook = @casebooks[i]
-    check = checks[i]
-    outcome = match step {
-      :alarm => if casebook.next_alarm() == @alarm { casebook.wake() } else { Outcome<Event> {} }
-      :event(sighting) => {
-        opens_case = if check.trigger is some(trigger) {
-          tester.meets(sighting.event, trigger)
-        } else {
-          true
-        }
-
-        casebook.observe(check.plan, sighting, opens_case, tester)
-      }
-      :end(now) => casebook.close(now)
-    }
-
-    tallies[i].add(outcome)
-    if not outcome.breached.is_empty() { breaches.append(named(key, check.name, outcome.breached)) }
   }
 
   if step is :event(sighting) {
@@ -117,21 +91,61 @@ pub fn Docket.step<Event: Owned, C: Owned, K: Owned + Copy>(
     @latest_event_at = sighting.at
   }
 
-  if step is :end(_) { @casebooks = [] }
+  :running(casebooks) = edit @stage else return []
+  breaches = run_checks(edit casebooks, key, step, checks, tester, edit tallies)
+  if step is :end(_) { @stage = :ended }
   @alarm = @next_alarm()
+  breaches
+}
+
+// The breaches all have the same date, so they're returned in the order of ties.
+fn run_checks<Event: Owned, C: Owned, K: Owned + Copy>(
+  edit casebooks: List<Casebook<Event>>,
+  key: K,
+  step: Step<Event>,
+  checks: [PlannedCheck<C>],
+  tester: Tester<Event, C>,
+  edit tallies: List<Counts>,
+) -> List<Breach<Event, K>> {
+  proved require casebooks.size == checks.size and tallies.size == checks.size
+  proved require has_distinct_names(checks)
+
+  // Otherwise a key that's out of the cache would wait for each check's memory in turn.
+  for casebook in casebooks { casebook.prefetch() }
+
+  var breaches = List<Breach<Event, K>>()
+  for i, check in checks {
+    invariant casebooks.size == checks.size
+    invariant every j in 0..checks.size {
+      tallies[j].follows(
+        (old tallies)[j],
+        casebooks[j].open_count() - (old casebooks)[j].open_count(),
+      ) and tallies[j].breached == (old tallies)[j].breached + count_named(breaches, checks[j].name)
+    }
+
+    invariant if step is :end(_) {
+      every j in 0..i { casebooks[j].open_count() == 0 }
+    }
+
+    outcome = check.run(edit casebooks[i], step, tester)
+    tallies[i].add(outcome)
+    if not outcome.breached.is_empty() { breaches.append(named(key, check.name, outcome.breached)) }
+  }
+
   breaches.sort_by(breach => opening_order(breach.opened_by))
   breaches
 }
 
+// Counts the open cases as dropped.
 pub fn Docket.drop(self, edit tallies: List<Counts>) {
-  proved require @casebooks.size <= tallies.size
+  proved require @suits(tallies.size)
   claim tallies.size == (old tallies).size
   claim every i in 0..tallies.size {
     tallies[i].follows((old tallies)[i], -@open_count(i))
       and tallies[i].breached == (old tallies)[i].breached
   }
 
-  for i, casebook in @casebooks { tallies[i].drop(casebook.open_count()) }
+  for i, casebook in @casebooks() { tallies[i].drop(casebook.open_count()) }
 }
 
 fn named<Event: Owned, K: Owned + Copy>(
@@ -155,7 +169,7 @@ fn Docket.next_alarm(self) -> Moment? {
   claim @wakes_by(result)
 
   var alarm: Moment? = none
-  for casebook in @casebooks { alarm = earlier(alarm, casebook.next_alarm()) }
+  for casebook in @casebooks() { alarm = earlier(alarm, casebook.next_alarm()) }
   alarm
 }
 
@@ -165,18 +179,25 @@ pub fn Docket.alarm_slot(self) -> Slot? { (try @alarm, @serial) }
 // dropping that case could lose a breach, and closing it could report one that isn't.
 pub fn Docket.expiry_slot(self, idle_limit: Duration?) -> Slot? {
   limit = try idle_limit
-  if @casebooks.any(casebook => casebook.open_count() > 0) { return none }
+  if @casebooks().any(casebook => casebook.open_count() > 0) { return none }
 
   // A sum is clamped at the last Moment. The clock can't pass that, so this stays exact.
   (@latest_event_at + limit, @serial)
 }
 
+pub spec fn Docket.has_ended(self) -> Bool { @stage is :ended }
+
+// It has one casebook for each check, unless it has ended.
+pub spec fn Docket.suits(self, check_count: Int) -> Bool {
+  @has_ended() or @casebooks().size == check_count
+}
+
 pub spec fn Docket.open_count(self, check: Int) -> Int {
-  if @casebooks.get(check) is some(casebook) { casebook.open_count() } else { 0 }
+  if @casebooks().get(check) is some(casebook) { casebook.open_count() } else { 0 }
 }
 
 pub spec fn Docket.has_open_case(self) -> Bool {
-  any casebook in @casebooks { casebook.open_count() > 0 }
+  any casebook in @casebooks() { casebook.open_count() > 0 }
 }
 
 // The key hasn't had an event since `earlier`, or started afresh.
@@ -197,7 +218,7 @@ pub spec fn Docket.has_taken(self, step: Step<Event>, earlier: Docket<Event>) ->
 }
 
 pub spec fn Docket.wakes_by(self, alarm: Moment?) -> Bool {
-  every casebook in @casebooks { is_no_later(alarm, casebook.next_alarm()) }
+  every casebook in @casebooks() { is_no_later(alarm, casebook.next_alarm()) }
 }
 
 pub spec fn count_named<Event: Owned, K: Owned>(breaches: [Breach<Event, K>], name: Text) -> Int {

@@ -16,10 +16,10 @@ pub fn Schedule.new() -> Schedule<K> {
 
 pub fn Schedule.is_empty(self) -> Bool { @keys.is_empty() }
 
-// Returns the first key whose time is before `by`. It stays in the schedule until it's moved.
-pub inline fn Schedule.first_due(self, by: Moment) -> K? {
-  claim if result is some(key) {
-    any slot: Slot { slot.0 < by and @has_at(key, slot) }
+// Returns the first time that's before `by`, and its key, which stays there until it's moved.
+pub inline fn Schedule.first_due(self, by: Moment) -> (Moment, K)? {
+  claim if result is some((at, key)) {
+    at < by and any slot: Slot { slot.0 == at and @has_at(key, slot) }
   } else {
     every key: K {
       every slot: Slot { slot.0 >= by or not @has_at(key, slot) }
@@ -27,7 +27,7 @@ pub inline fn Schedule.first_due(self, by: Moment) -> K? {
   }
 
   first = try @keys.first()
-  if first.key.0 < by { first.value } else { none }
+  if first.key.0 < by { (first.key.0, first.value) } else { none }
 }
 
 // Moves a key from one slot to another. None means that it isn't in the schedule.

@@ -16,7 +16,7 @@ test "the first key due is the earliest, and ties go by serial number" (moves: L
     taken = slots.filter_map(slot => slot)
     expect schedule.is_empty() == taken.is_empty()
     for by in 0..=4 {
-      expect schedule.first_due(second(by)) == taken.filter(slot => slot.0 < second(by)).min()?.1
+      expect schedule.first_due(second(by)) == taken.filter(slot => slot.0 < second(by)).min()
     }
   }
 }
