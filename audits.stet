@@ -237,11 +237,16 @@ pub fn Audit.observe(edit self, at: Moment, take event: Event) -> List<Breach<Ev
 
   var breaches = @advance(at)
   key = @key_of(event)
-  position = if @live.get(key) is some(docket) and not @is_idle(key) {
-    docket.event_count
-  } else {
-    if @live.has(key) { @restart(key) } else { @start(key, at) }
-    0
+  position = match @live.get(key) {
+    some(docket) if not docket.is_idle(at, @idle_limit) => docket.event_count
+    some(_) => {
+      @restart(key)
+      0
+    }
+    none => {
+      @start(key, at)
+      0
+    }
   }
 
   sighting = Frozen.of(Sighting { position, at, event })
@@ -371,13 +376,6 @@ fn Audit.start(edit self, key: K, at: Moment) {
   @expiries.move(key, none, docket.expiry_slot(@idle_limit))
   @live[key] = docket
   @next_serial += 1
-}
-
-fn Audit.is_idle(self, key: K) -> Bool {
-  @idle_limit is some(limit)
-    and @now is some(now)
-    and @live.get(key) is some(docket)
-    and now - docket.latest_event_at > limit
 }
 
 // Starts afresh an idle key that its open cases have kept live. Each check that has none has to see

@@ -252,8 +252,12 @@ fn Monitor.deliver(edit self, key: K, at: Moment, take event: Event) -> Report<E
   claim @differs_only_at(key, old self) and @keeps_verdicts_of(old self)
   claim @has_news_of(key, result, old self) and @has_taken_event(key, old self)
 
-  if not @live.has(key) { @start(key) }
-  if @live[key] is :decided(_) { return none }
+  match @live.get(key) {
+    some(:decided(_)) => return none
+    some(:watching(_)) => {}
+    none => @start(key)
+  }
+
   @step(key, :event(at, event))
 }
 

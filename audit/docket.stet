@@ -132,7 +132,7 @@ fn run_checks<Event: Owned, C: Owned, K: Owned + Copy>(
     if not outcome.breached.is_empty() { breaches.append(named(key, check.name, outcome.breached)) }
   }
 
-  breaches.sort_by(breach => opening_order(breach.opened_by))
+  if breaches.size > 1 { breaches.sort_by(breach => opening_order(breach.opened_by)) }
   breaches
 }
 
@@ -174,6 +174,10 @@ fn Docket.next_alarm(self) -> Moment? {
 }
 
 pub fn Docket.alarm_slot(self) -> Slot? { (try @alarm, @serial) }
+
+pub fn Docket.is_idle(self, now: Moment, idle_limit: Duration?) -> Bool {
+  idle_limit is some(limit) and now - @latest_event_at > limit
+}
 
 // The key is cleared once the clock is past this time. It has none while a case is open, since
 // dropping that case could lose a breach, and closing it could report one that isn't.

@@ -1,5 +1,6 @@
 // Keys in the order that they fall due, such as by their alarms. The schedule's owner knows each
-// key's slot, and says so whenever that changes.
+// key's slot, and says so whenever that changes. The inline methods run at every event, and usually
+// have nothing to do.
 import sorted { SortedMap }
 
 // A time, and a key's serial number, which breaks ties in the order that keys started.
