@@ -1,5 +1,6 @@
 // Rules are plain data, over conditions of the user's own type. A rule is true or false at one of a
-// key's events, and a monitor asks about the key's first event.
+// key's events. A monitor asks about the key's first event, and an audit about each event that
+// meets a check's trigger.
 
 pub module
 

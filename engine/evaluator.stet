@@ -1,12 +1,12 @@
 // Works out a rule's value at whichever of one key's events it's asked about. Each value is a wire
 // of the circuit, which the evaluator's owner holds for as long as it wants the answer.
 import ../verdicts { Evidence, Sighting }
+import ./alarms { earlier, is_no_later }
 import ./circuit { Circuit, Compaction, Wire, neutral }
 import ./future { Future }
 import ./grounds { Grounds }
 import ./past { Past }
 import ./plan { Node, Plan }
-import ./alarms
 
 // Fewer entries than this hold too little memory to be worth a compaction.
 pub const smallest_burst = 32
@@ -123,20 +123,20 @@ pub fn Evaluator.next_alarm(self) -> Moment? {
 
   var alarm: Moment? = none
   for at, future in @futures {
-    invariant every seen in @futures[..at] { alarms.is_no_later(alarm, seen.next_alarm()) }
+    invariant every seen in @futures[..at] { is_no_later(alarm, seen.next_alarm()) }
 
-    alarm = alarms.earlier(alarm, future.next_alarm())
+    alarm = earlier(alarm, future.next_alarm())
   }
 
-  for past in @pasts { alarm = alarms.earlier(alarm, past.next_alarm()) }
+  for past in @pasts { alarm = earlier(alarm, past.next_alarm()) }
 
   alarm
 }
 
 // It's the earliest of the operators' alarms, and is none only if none of them has one.
 pub spec fn Evaluator.is_earliest_alarm(self, alarm: Moment?) -> Bool {
-  (every future in @futures { alarms.is_no_later(alarm, future.next_alarm()) })
-    and (every past in @pasts { alarms.is_no_later(alarm, past.next_alarm()) })
+  (every future in @futures { is_no_later(alarm, future.next_alarm()) })
+    and (every past in @pasts { is_no_later(alarm, past.next_alarm()) })
     and (alarm is none
       or (any future in @futures { future.next_alarm() == alarm })
       or (any past in @pasts { past.next_alarm() == alarm }))

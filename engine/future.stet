@@ -5,11 +5,11 @@
 // - From there, a plain until is true, with no deadline.
 // - The goal is true somewhere in the window.
 import ../verdicts { Evidence, Sighting }
+import ./alarms { earlier }
 import ./circuit { Circuit, Compaction, Input, Wire, neutral }
 import ./grounds { Grounds }
 import ./lookahead { Lookahead }
 import ./plan { Operator }
-import ./alarms
 
 pub type Future<Event: Owned> {
   operator: Operator,
@@ -113,7 +113,7 @@ pub fn Future.feed(
 
 // `wake` has to be called once the clock is past this time.
 pub fn Future.next_alarm(self) -> Moment? {
-  alarms.earlier(@delayed.first()?.waits_through, @goals_in_window.next_deadline())
+  earlier(@delayed.first()?.waits_through, @goals_in_window.next_deadline())
 }
 
 // Handles the next alarm. If that was for a deadline, it returns it.

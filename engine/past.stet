@@ -5,11 +5,11 @@
 // - A plain since is true at the last event before those.
 // - The goal is true somewhere in the window.
 import ../verdicts { Evidence, Sighting }
+import ./alarms { earlier }
 import ./circuit { Circuit, Compaction, Wire, neutral }
 import ./grounds { Grounds }
 import ./lookback { Lookback }
 import ./plan { Operator }
-import ./alarms
 
 pub type Past<Event: Owned> {
   operator: Operator,
@@ -81,7 +81,7 @@ pub fn Past.ask(
 }
 
 // `wake` has to be called once the clock is past this time.
-pub fn Past.next_alarm(self) -> Moment? { alarms.earlier(@next_entry(), @next_exit()) }
+pub fn Past.next_alarm(self) -> Moment? { earlier(@next_entry(), @next_exit()) }
 
 // Moves one event into the window or out of it. That never decides anything.
 pub fn Past.wake(edit self, edit circuit: Circuit<Evidence<Event>>) {

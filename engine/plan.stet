@@ -1,9 +1,9 @@
-// A rule in the form that an instance runs. Negations are pushed down to the conditions, so every
+// A rule in the form that an evaluator runs. Negations are pushed down to the conditions, so every
 // temporal operator is an until or a since, or the dual of one, with "and" and "or" swapped.
 import ../rules { Rule, Window }
 import ./circuit { Join }
 
-// Each slot is a position in the Plan's `futures` or `pasts`, and in an instance's matching list.
+// Each slot is a position in the Plan's `futures` or `pasts`, and in an evaluator's matching list.
 pub type Node<Condition: Owned> =
   | test(Condition, expected: Bool)
   | joined(Join, List<Node<Condition>>)

@@ -27,18 +27,31 @@ fn in_order_without_repeats<Event: Owned>(
     any kept in result { is_same(item, kept) }
   }
 
-  evidence.sort_by(order_of)
-  evidence.dedup_by(order_of)
+  evidence.sort_by(place_of)
+  evidence.dedup_by(place_of)
   evidence
 }
 
-// A deadline comes after the events at its own time, since those are inside its window. Two
-// deadlines can share a time and a position, if a key started afresh between their events.
-fn order_of<Event: Owned>(item: Evidence<Event>) -> (Moment, Int, Int, Moment) {
+// Where a piece of evidence goes in a witness. Places are compared field by field, and evidence
+// that has the same place is a repeat. Two deadlines can differ only in `seen_at`, if a key started
+// afresh between their events.
+data Place { at: Moment, kind_rank: Int, position: Int, seen_at: Moment }
+
+Place is Ordered
+
+// The kinds of evidence, in the order that they take at one time. A deadline comes after the events
+// at its own time, since those are inside its window.
+type Kind = event | deadline | end_of_stream
+
+fn Place.new(at: Moment, kind: Kind, position: Int, seen_at: Moment) -> Place {
+  Place { at, kind_rank: Int(kind), position, seen_at }
+}
+
+fn place_of<Event: Owned>(item: Evidence<Event>) -> Place {
   match item {
-    :event(sighting) => (sighting.at, 0, sighting.position, sighting.at)
-    :deadline(at, opened_by) => (at, 1, opened_by.position, opened_by.at)
-    :end_of_stream(at) => (at, 2, 0, at)
+    :event(seen) => Place(seen.at, :event, seen.position, seen.at)
+    :deadline(at, opened_by) => Place(at, :deadline, opened_by.position, opened_by.at)
+    :end_of_stream(at) => Place(at, :end_of_stream, 0, at)
   }
 }
 
