@@ -1,9 +1,11 @@
 // Runs long streams through a built audit. Fails if its memory grows with settled cases or cleared
 // keys, or if an event's cost grows with the open cases or the live keys.
-import unix { Process }
-
 import ../audits { Audit, Check, Counts }
 import ../rules { Rule, all_of, always, any_of, between, eventually, holds, negate, until, within }
+import ./support/measure { Failed, cpu_micros, peak_memory }
+import ./support/requests {
+  Event, Kind, expect_counts, expect_live, is_kind, key_of, reply, second,
+}
 
 const long_stream = 1_000_000
 const client_count = 500_000
@@ -11,24 +13,8 @@ const client_count = 500_000
 // Keeping even 8 bytes for each case of a long stream would go over this.
 const flat_limit = 6_000_000
 
-type Kind = request | answer | first | missing
-
-data Event { key: Int = 0, kind: Kind }
-
-type EventAudit = Audit<Event, Kind, Int>
-
-data Failed { why: Text }
-
-fn is_kind(event: Event, kind: Kind) -> Bool { event.kind == kind }
-fn key_of(event: Event) -> Int { event.key }
-fn second(n: Int) -> Moment { Moment.epoch() + n * 1s }
-
 fn answer() -> Rule<Kind> { holds(Kind.answer) }
 fn missing() -> Rule<Kind> { holds(Kind.missing) }
-
-fn reply() -> Check<Kind> {
-  Check { name: "reply", trigger: :request, rule: eventually(answer(), within(5s)) }
-}
 
 fn answered() -> Check<Kind> {
   Check { name: "answered", trigger: :request, rule: eventually(answer()) }
@@ -120,12 +106,8 @@ fn run_silent_clients(check: Check<Kind>, limit: Duration, last: Kind, expected_
   expect_counts(audit, check.name, Counts { opened: client_count, kept, open: client_count - kept })
   if reported != 0 { fail Failed { why: "{reported} breaches were reported" } }
 
-  live = audit.live_keys().size
-  if live != expected_live {
-    fail Failed { why: "{live} keys are live, and not {expected_live}" }
-  }
-
-  expect_only_seconds("500,000 clients, of whom {live} stay live", started)
+  expect_live(audit, expected_live)
+  expect_only_seconds("500,000 clients, of whom {expected_live} stay live", started)
 }
 
 fn run_one_answer_to_all() {
@@ -173,21 +155,4 @@ fn cost_of(rule: Rule<Kind>) -> Int {
 
   _ = audit.finish()
   (cpu_micros() - started) * 1000 / event_count
-}
-
-fn expect_counts(audit: EventAudit, name: Str, expected: Counts) {
-  counts = audit.counts(name) else fail Failed { why: "there's no check named {name}" }
-  if counts != expected {
-    fail Failed { why: "{name} has {counts}, and not {expected}" }
-  }
-}
-
-fn peak_memory() -> Int {
-  :ok(_, _, bytes) = Process.resource_usage() else fail Failed { why: "can't measure memory" }
-  bytes
-}
-
-fn cpu_micros() -> Int {
-  :ok(user, system, _) = Process.resource_usage() else fail Failed { why: "can't measure time" }
-  user + system
 }

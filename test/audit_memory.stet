@@ -1,26 +1,12 @@
 // Fails if a check that doesn't look back takes memory for a key with which it has no open case.
-import unix { Process }
-
 import ../audits { Audit, Check, Counts }
 import ../rules { any_of, eventually, holds, within }
+import ./support/measure { Failed, peak_memory }
+import ./support/requests {
+  Event, EventAudit, Kind, expect_counts, expect_live, is_kind, key_of, reply, second,
+}
 
 const month = 30 * 24h
-
-type Kind = request | answer | refusal
-
-data Event { key: Int = 0, kind: Kind, body: List<u8> = [] }
-
-type EventAudit = Audit<Event, Kind, Int>
-
-data Failed { why: Text }
-
-fn is_kind(event: Event, kind: Kind) -> Bool { event.kind == kind }
-fn key_of(event: Event) -> Int { event.key }
-fn second(n: Int) -> Moment { Moment.epoch() + n * 1s }
-
-fn reply(name: Text) -> Check<Kind> {
-  Check { name, trigger: :request, rule: eventually(holds(Kind.answer), within(5s)) }
-}
 
 // A peak never falls, so the lowest limit comes first.
 fn main() {
@@ -55,7 +41,7 @@ fn run_far_deadlines() {
 
 // 10,000 clients come in turn, an hour apart, and each makes four requests.
 fn run_large_events(is_answered: Bool) {
-  var audit = Audit.new([reply("reply")], is_kind, key_of), now = second(0)
+  var audit = Audit.new([reply()], is_kind, key_of), now = second(0)
   for key in 0..10_000 {
     for _ in 0..4 {
       _ = audit.observe(now, large_event(key, :request))
@@ -86,20 +72,6 @@ fn run_many_checks() {
   expect_open_positions(audit, List.filled(50, 1))
 }
 
-fn expect_counts(audit: EventAudit, name: Str, expected: Counts) {
-  counts = audit.counts(name) else fail Failed { why: "there's no check named {name}" }
-  if counts != expected {
-    fail Failed { why: "{name} has {counts}, and not {expected}" }
-  }
-}
-
-fn expect_live(audit: EventAudit, expected: Int) {
-  live = audit.live_keys().size
-  if live != expected {
-    fail Failed { why: "{live} keys are live, and not {expected}" }
-  }
-}
-
 // These are the first key's.
 fn expect_open_positions(audit: EventAudit, expected: [Int]) {
   cases = audit.open_cases(0) else fail Failed { why: "the first key isn't live" }
@@ -110,7 +82,7 @@ fn expect_open_positions(audit: EventAudit, expected: [Int]) {
 }
 
 fn expect_peak_under(megabytes: Int, name: Str) {
-  :ok(_, _, bytes) = Process.resource_usage() else fail Failed { why: "can't measure memory" }
+  bytes = peak_memory()
   Console.print("{name}: peak {bytes / 1_000_000} MB")
   if bytes >= megabytes * 1_000_000 { fail Failed { why: "that should be under {megabytes} MB" } }
 }

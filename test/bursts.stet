@@ -1,9 +1,8 @@
 // Each key in turn has a burst of events, and then stays live. Fails if the keys keep their bursts'
 // memory once those have left the rule's windows.
-import unix { Process }
-
 import ../monitors { Monitor }
 import ../rules { Rule, always, any_of, at_least, eventually, holds, once, within }
+import ./support/measure { Failed, peak_memory }
 
 const key_count = 100
 const burst_size = 3000
@@ -12,8 +11,6 @@ const burst_size = 3000
 const limit = 10_000_000
 
 type Afterward = silence | trickle
-
-data Failed { why: Text }
 
 // An event is just its key, and a condition is just its answer.
 fn meets(_event: Int, condition: Bool) -> Bool { condition }
@@ -48,9 +45,4 @@ fn run(rule: Rule<Bool>, afterward: Afterward) {
       }
     }
   }
-}
-
-fn peak_memory() -> Int {
-  :ok(_, _, bytes) = Process.resource_usage() else fail Failed { why: "can't measure memory" }
-  bytes
 }

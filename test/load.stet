@@ -1,12 +1,12 @@
 // Runs long streams through the built package, and fails if memory grows with their length, or
 // faster than their windows do.
 import random
-import unix { Process }
 
 import ../monitors { Monitor }
 import ../rules {
   Rule, all_of, always, between, eventually, holds, negate, once, since, until, within,
 }
+import ./support/measure { Failed, peak_memory }
 
 const long_stream = 1_000_000
 const kind_count = 40
@@ -17,8 +17,6 @@ const flat_limit = 12_000_000
 type Kind = request | answer | noise | missing
 
 data Event { key: Int, kind: Kind }
-
-data Failed { why: Text }
 
 fn is_kind(event: Event, kind: Kind) -> Bool { event.kind == kind }
 fn key_of(event: Event) -> Int { event.key }
@@ -133,9 +131,4 @@ fn only_key(_event: Int) -> Int { 0 }
 fn print_cost(name: Str, started: MonotonicTime, event_count: Int) {
   nanoseconds = (Clock.monotonic() - started).micros() * 1000 / event_count
   Console.print("{name}: {nanoseconds} ns an event, peak {peak_memory() / 1_000_000} MB")
-}
-
-fn peak_memory() -> Int {
-  :ok(_, _, bytes) = Process.resource_usage() else fail Failed { why: "can't measure memory" }
-  bytes
 }

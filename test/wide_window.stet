@@ -1,14 +1,11 @@
 // Fails if the events that wait in a wide window slow down the rest of a rule.
-import unix { Process }
-
 import ../monitors { Monitor }
 import ../rules { all_of, always, at_least, eventually, holds, once, within }
+import ./support/measure { Failed, cpu_micros }
 
 const event_count = 1_000_000
 
 type Action = placed | paid | refunded
-
-data Failed { why: Text }
 
 fn is_action(event: Action, action: Action) -> Bool { event == action }
 fn only_key(_event: Action) -> Int { 0 }
@@ -38,9 +35,4 @@ fn cost_with_delay(delay: Duration) -> Int {
   }
 
   (cpu_micros() - started) * 1000 / event_count
-}
-
-fn cpu_micros() -> Int {
-  :ok(user, system, _) = Process.resource_usage() else fail Failed { why: "can't measure time" }
-  user + system
 }
