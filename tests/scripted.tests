@@ -1,6 +1,6 @@
 // Monitors and audits for tests, whose events are words with a key, and conditions are letters.
 import ../audits { Audit, Check }
-import ../monitors { Monitor, Report }
+import ../monitors { Backdated, Monitor, Report }
 import ../rules { Rule }
 import ../verdicts { Evidence, Verdict, Witness }
 import ./model { entries_of }
@@ -20,14 +20,17 @@ pub fn limited_audit(checks: [Check<Char>], limit: Duration) -> NoteAudit {
   Audit.with_idle_limit(checks, has_letter, key_of, limit)
 }
 
-// Gives a key the events in a script such as "0a 3 5ab".
-pub fn play(edit monitor: NoteMonitor, key: Int, script: Str) -> List<Report<Note, Int>> {
-  var reports = List<Report<Note, Int>>()
-  for entry in entries_of(script) {
-    reports += monitor.observe(entry.at, Note { key, word: entry.word })
-  }
+// Gives `observe` a key's events from a script such as "0a 3 5ab", and gathers what it returns.
+pub fn play_to<News: Owned>(
+  key: Int,
+  script: Str,
+  observe: fn(Moment, take Note) -> List<News> fails Backdated,
+) -> List<News> {
+  entries_of(script).flat_map(entry => observe(entry.at, Note { key, word: entry.word }))
+}
 
-  reports
+pub fn play(edit monitor: NoteMonitor, key: Int, script: Str) -> List<Report<Note, Int>> {
+  play_to(key, script, (at, take note) => monitor.observe(at, note))
 }
 
 // Writes a verdict as in "violated at 5: 0a, deadline 5 from 0a".
