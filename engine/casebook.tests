@@ -4,8 +4,8 @@ import ../rules { Rule, all_of, any_of, eventually, holds }
 import ../tests/justification { expect_breach_justified }
 import ../tests/model { Entry, History, Truth, second }
 import ../tests/samples {
-  meets, random_answers, random_gap, random_lasting_rule, random_obligation, random_odds,
-  random_repeating_rule, random_rule, random_word,
+  meets, random_gap, random_lasting_rule, random_obligation, random_odds, random_repeating_rule,
+  random_repeating_words, random_rule, random_word,
 }
 import ../tests/scripted { Note, has_letter }
 import ./plan { plan_for }
@@ -78,12 +78,7 @@ test "a breach is of its own case, even where obligations are merged" (seed: Int
   var rng = random.new(seed)
   for _ in 0..5 {
     rule = random_repeating_rule(edit rng)
-    odds = random_odds(edit rng)
-    var words = List.filled_by(rng.between(5, 20), _ => random_word(edit rng, odds))
-    for _ in 0..rng.below(8) {
-      words.push(random_word(edit rng, odds) + random_answers(edit rng))
-    }
-
+    words = random_repeating_words(edit rng, 20)
     check_with_compactions(edit rng, rule, words)
   }
 }

@@ -7,8 +7,8 @@ import ../rules {
 import ../tests/justification { expect_justified }
 import ../tests/model { Entry, History, second, truth_of }
 import ../tests/samples {
-  meets, random_answers, random_gap, random_lasting_rule, random_odds, random_repeating_rule,
-  random_obligation, random_rule, random_word,
+  meets, random_gap, random_lasting_rule, random_odds, random_repeating_rule, random_obligation,
+  random_repeating_words, random_rule, random_word,
 }
 import ../tests/scripted { Note, has_letter }
 import ./evaluator { smallest_burst }
@@ -77,12 +77,7 @@ test "a witness that has been through a merge is justified" (seed: Int) {
   var rng = random.new(seed), merged_runs = 0
   for _ in 0..500 {
     rule = random_repeating_rule(edit rng)
-    odds = random_odds(edit rng)
-    var words = List.filled_by(rng.between(5, 25), _ => random_word(edit rng, odds))
-    for _ in 0..rng.below(8) {
-      words.push(random_word(edit rng, odds) + random_answers(edit rng))
-    }
-
+    words = random_repeating_words(edit rng, 25)
     if check_with_compactions(edit rng, rule, words) { merged_runs += 1 }
     if merged_runs == 5 { break }
   }

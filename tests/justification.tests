@@ -7,7 +7,7 @@ import ./scripted { Note }
 // `history` is as it stood when the verdict was reported.
 pub fn expect_justified(verdict: Verdict<Note>, rule: Rule<Char>, key: Int, history: History) {
   (:satisfied(witness) | :violated(witness)) = verdict else panic("only a verdict has a witness")
-  Case { history, witness }.expect_shows(rule, key, 0, truth_of(verdict))
+  WitnessedHistory { history, witness }.expect_shows(rule, key, 0, truth_of(verdict))
   expect witness.evidence.size <= most_evidence(rule) + 1
 }
 
@@ -19,14 +19,14 @@ pub fn expect_breach_justified(
   position: Int,
   history: History,
 ) {
-  case = Case { history, witness }
-  case.expect_shows(rule, key, position, :no)
-  expect case.cites_event(position) and witness.evidence.size <= most_evidence(rule) + 2
+  witnessed = WitnessedHistory { history, witness }
+  witnessed.expect_shows(rule, key, position, :no)
+  expect witnessed.cites_event(position) and witness.evidence.size <= most_evidence(rule) + 2
 }
 
-data Case { history: History, witness: Witness<Note> }
+data WitnessedHistory { history: History, witness: Witness<Note> }
 
-fn Case.expect_shows(self, rule: Rule<Char>, key: Int, position: Int, truth: Truth) {
+fn WitnessedHistory.expect_shows(self, rule: Rule<Char>, key: Int, position: Int, truth: Truth) {
   expect @is_genuine(key) and @shows(rule, position, truth == :yes)
 
   // It's dated at the instant that settled it, however late it was reported.
@@ -40,7 +40,7 @@ fn Case.expect_shows(self, rule: Rule<Char>, key: Int, position: Int, truth: Tru
   }
 }
 
-fn Case.is_genuine(self, key: Int) -> Bool {
+fn WitnessedHistory.is_genuine(self, key: Int) -> Bool {
   times = @witness.evidence.map(item => item.at())
   times.is_sorted()
     and times.last() == @witness.decided_at
@@ -51,13 +51,13 @@ fn Case.is_genuine(self, key: Int) -> Bool {
     })
 }
 
-fn Case.happened(self, key: Int, seen: Sighting<Note>) -> Bool {
+fn WitnessedHistory.happened(self, key: Int, seen: Sighting<Note>) -> Bool {
   entry = @history.entries.get(seen.position) else return false
   entry.at == seen.at and seen.event == Note { key, word: entry.word }
 }
 
 // Whether the rule has this value at an entry, for a reason that the witness cites.
-fn Case.shows(self, rule: Rule<Char>, at: Int, value: Bool) -> Bool {
+fn WitnessedHistory.shows(self, rule: Rule<Char>, at: Int, value: Bool) -> Bool {
   if @history.truths(rule)[at] != if value { Truth.yes } else { Truth.no } { return false }
 
   match rule {
@@ -81,7 +81,7 @@ fn Case.shows(self, rule: Rule<Char>, at: Int, value: Bool) -> Bool {
 
 // An until or a since searches along a path of entries. If it's true, the goal has to be shown. If
 // it's false, its start has to be, and then either a broken hold or the end of the window.
-fn Case.shows_search(
+fn WitnessedHistory.shows_search(
   self,
   hold: Rule<Char>,
   goal: Rule<Char>,
@@ -108,11 +108,11 @@ fn Case.shows_search(
   not value and is_end_shown
 }
 
-fn Case.cites_event(self, position: Int) -> Bool {
+fn WitnessedHistory.cites_event(self, position: Int) -> Bool {
   @witness.evidence.any(item => item is :event(seen) and seen.position == position)
 }
 
-fn Case.cites_end_of(self, start: Int, window: Window) -> Bool {
+fn WitnessedHistory.cites_end_of(self, start: Int, window: Window) -> Bool {
   @witness.evidence.any(item => match item {
     :event(_) => false
     :deadline(at, seen) => seen.position == start and at - seen.at == window.to

@@ -90,6 +90,18 @@ pub fn random_answers(edit rng: Rng) -> Text {
   word
 }
 
+// Returns 5 to `most_unanswered` words with no answers, so that obligations repeat, and then a few
+// that may have some.
+pub fn random_repeating_words(edit rng: Rng, most_unanswered: Size) -> List<Text> {
+  odds = random_odds(edit rng)
+  var words = List.filled_by(rng.between(5, most_unanswered), _ => random_word(edit rng, odds))
+  for _ in 0..rng.below(8) {
+    words.push(random_word(edit rng, odds) + random_answers(edit rng))
+  }
+
+  words
+}
+
 // A gap of a microsecond lands just past a deadline, or just short of one.
 pub fn random_gap(edit rng: Rng) -> Duration {
   [0s, 0s, 0s, 1s, 1s, 1s, 1s, 2s, 1us, 1s - 1us, 5s][rng.below(11)]
