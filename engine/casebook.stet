@@ -19,6 +19,7 @@ type Contents<Event: Owned> {
   open: OpenCases<Event>,
   looks_back: Bool,
 }
+  claim every method { @looks_back == old @looks_back }
 
 // Each case's opening event, by the gate that it watches.
 type OpenCases<Event: Owned> = Map<Int, Frozen<Sighting<Event>>>
