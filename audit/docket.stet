@@ -115,7 +115,6 @@ fn run_checks<Event: Owned, C: Owned, K: Owned + Copy>(
 
   var breaches = List<Breach<Event, K>>()
   for i, check in checks {
-    invariant casebooks.size == checks.size
     invariant every j in 0..checks.size {
       tallies[j].follows(
         (old tallies)[j],
