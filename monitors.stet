@@ -298,6 +298,12 @@ fn Monitor.step(edit self, key: K, take step: Step<Event>) -> Report<Event, K>? 
 fn Watch.alarm_slot(self) -> Slot? { (try @alarm, @serial) }
 
 fn State.alarm_slot(self) -> Slot? {
+  claim if self is :watching(watch) and watch.alarm is some(at) {
+    result == (at, watch.serial)
+  } else {
+    result is none
+  }
+
   if self is :watching(watch) { watch.alarm_slot() } else { none }
 }
 

@@ -172,7 +172,11 @@ fn Docket.next_alarm(self) -> Moment? {
   alarm
 }
 
-pub fn Docket.alarm_slot(self) -> Slot? { (try @alarm, @serial) }
+pub fn Docket.alarm_slot(self) -> Slot? {
+  claim if @alarm is some(at) { result == (at, @serial) } else { result is none }
+
+  (try @alarm, @serial)
+}
 
 pub fn Docket.is_idle(self, now: Moment, idle_limit: Duration?) -> Bool {
   idle_limit is some(limit) and now - @latest_event_at > limit
@@ -181,6 +185,8 @@ pub fn Docket.is_idle(self, now: Moment, idle_limit: Duration?) -> Bool {
 // The key is cleared once the clock is past this time. It has none while a case is open, since
 // dropping that case could lose a breach, and closing it could report one that isn't.
 pub fn Docket.expiry_slot(self, idle_limit: Duration?) -> Slot? {
+  claim if result is some((_, serial)) { serial == @serial }
+
   limit = try idle_limit
   if @casebooks().any(casebook => casebook.open_count() > 0) { return none }
 
